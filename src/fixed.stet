@@ -1,0 +1,120 @@
+// Fixed-point numbers with as many words of fraction as a view needs.
+
+// A word fits an F64 and a JSON number exactly, and millions of products of words fit an i128.
+pub const word_bits = 52
+const base = 1 << word_bits
+
+pub type Word = Int where 0 <= it < base
+
+// The number `whole + fraction[0] / base + fraction[1] / base² + …`. The fraction is never
+// negative, so -0.25 is -1 + 0.75.
+pub data Fixed { whole: Int, fraction: List<Word> }
+
+pub fn Fixed.zero(words: Size) -> Fixed { Fixed { whole: 0, fraction: List.filled(words, 0) } }
+
+// Returns exactly `count / 2^shift`.
+pub fn Fixed.of_ratio(count: Int, shift: Size, words: Size) -> Fixed {
+  require shift <= words * word_bits
+
+  at = shift.ceil_div(word_bits)
+  var columns = List.filled(words + 1, i128(0))
+  columns[at] = i128(count) * (1 << (at * word_bits - shift))
+  carry_columns(columns)
+}
+
+// Every operation works out its columns as on paper, with the whole part first, and leaves the
+// carrying to this function.
+fn carry_columns(columns: [i128]) -> Fixed {
+  require columns.size > 0
+
+  var fraction = List<Word>.filled(columns.size - 1, 0), carry = i128(0)
+  for at in reverse 0..fraction.size {
+    total = columns[at + 1] + carry
+    carry = total >> word_bits
+    fraction[at] = Int(total - carry * base)
+  }
+
+  Fixed { whole: Int(columns[0] + carry), fraction }
+}
+
+fn Fixed.column(self, at: Size) -> i128 {
+  if at == 0 { @whole } else { @fraction[at - 1] }
+}
+
+pub fn Fixed.words(self) -> Size { @fraction.size }
+
+// Adding words keeps the value, and dropping them rounds it down.
+pub fn Fixed.with_words(self, words: Size) -> Fixed {
+  var fraction = copy @fraction.first_items(words)
+  fraction.grow_to(words, 0)
+  Fixed { whole: @whole, fraction }
+}
+
+pub fn Fixed.plus(self, other: Fixed) -> Fixed {
+  require other.words() == @words()
+
+  carry_columns(List.filled_by(@words() + 1, at => @column(at) + other.column(at)))
+}
+
+pub fn Fixed.minus(self, other: Fixed) -> Fixed {
+  require other.words() == @words()
+
+  carry_columns(List.filled_by(@words() + 1, at => @column(at) - other.column(at)))
+}
+
+pub fn Fixed.times_int(self, factor: Int) -> Fixed {
+  carry_columns(List.filled_by(@words() + 1, at => @column(at) * factor))
+}
+
+// Only one column past the last word is worked out, which halves the cost. The product comes out
+// too low by at most `words() + 1` units in its last place.
+pub fn Fixed.times(self, other: Fixed) -> Fixed {
+  require other.words() == @words()
+
+  words = @words()
+  var columns = List.filled(words + 2, i128(0))
+  columns[0] = i128(@whole) * other.whole
+  for at in 0..words {
+    columns[at + 1] += i128(@whole) * other.fraction[at] + i128(other.whole) * @fraction[at]
+
+    var total = i128(0)
+    for left in 0..=at { total += i128(@fraction[left]) * other.fraction[at - left] }
+    columns[at + 2] = total
+  }
+
+  var product = carry_columns(columns)
+  product.fraction.truncate(words)
+  product
+}
+
+// Returns `(mantissa, exponent)`, where the number is `mantissa * 2^exponent` to an F64's
+// precision. This works for numbers that are far too small for an F64.
+pub fn Fixed.to_float_parts(self) -> (F64, Int) {
+  var leading = i128(@whole), exponent = 0
+  for word in @fraction {
+    if leading.abs() > base { break }
+    leading = leading * base + word
+    exponent -= word_bits
+  }
+
+  (F64(leading), exponent)
+}
+
+pub fn Fixed.to_float(self) -> F64 {
+  (mantissa, exponent) = @to_float_parts()
+  mantissa.ldexp(exponent)
+}
+
+// Writes the number with its sign, cut off after this many decimal places.
+pub fn Fixed.decimal(self, places: Size) -> Text {
+  is_negative = @whole < 0
+  var rest = @times_int(if is_negative { -1 } else { 1 }), digits = ""
+  whole = rest.whole
+  while digits.size < places {
+    rest.whole = 0
+    rest = rest.times_int(1_000_000_000)
+    digits.add(rest.whole.zero_pad(9))
+  }
+
+  "{if is_negative { "-" } else { "+" }}{whole}.{digits.first_bytes(places)}"
+}
