@@ -1,0 +1,57 @@
+// Where the viewer is: an exact center and a depth, whatever the terminal's size.
+import ./fixed { Fixed, word_bits }
+
+// Distances within a view are whole numbers of ticks, and this many bits of them make up
+// `1 / 2^depth`.
+const tick_bits = 24
+
+// The bits that are kept below a tick, to absorb the rounding in a long orbit.
+const spare_bits = 40
+
+// The center stays less than this far from 0 on each axis. The whole set is within 2.
+const reach = 3
+
+// A distance in ticks, to the right and upward.
+pub data Offset { re: Int, im: Int }
+
+// The magnification is `2^depth`. Zooming out keeps the center's words, so there may be more of
+// them than the depth needs.
+pub type Place { pub readonly re: Fixed, pub readonly im: Fixed, pub readonly depth: Size }
+  claim @re.fraction.size == @im.fraction.size, "has coordinates of different lengths"
+  claim @re.fraction.size * word_bits >= @depth + tick_bits + spare_bits,
+    "has too few digits for its depth"
+  claim is_in_reach(@re) and is_in_reach(@im), "is too far from the set"
+
+fn is_in_reach(coordinate: Fixed) -> Bool { -reach <= coordinate.whole < reach }
+
+fn words_for(depth: Size) -> Size { (depth + tick_bits + spare_bits).ceil_div(word_bits) }
+
+// The whole set, centered on -0.75.
+pub fn Place.home() -> Place {
+  Place { re: Fixed.of_ratio(-3, 2, words_for(0)), im: Fixed.zero(words_for(0)), depth: 0 }
+}
+
+// A tick is `1 / 2^tick_shift`.
+pub fn Place.tick_shift(self) -> Size { @depth + tick_bits }
+
+// How many words of fraction it takes to draw this place.
+pub fn Place.words_needed(self) -> Size { words_for(@depth) }
+
+// Returns the exact coordinates of the point at this offset from the center.
+pub fn Place.point(self, offset: Offset) -> (Fixed, Fixed) {
+  (
+    @re.plus(Fixed.of_ratio(offset.re, @tick_shift(), @re.words())),
+    @im.plus(Fixed.of_ratio(offset.im, @tick_shift(), @im.words())),
+  )
+}
+
+// Returns none if that would leave the set too far behind.
+pub fn Place.moved(self, offset: Offset) -> Place? {
+  (re, im) = @point(offset)
+  if is_in_reach(re) and is_in_reach(im) { Place { re, im, depth: @depth } } else { none }
+}
+
+pub fn Place.at_depth(self, depth: Size) -> Place {
+  words = max(@re.words(), words_for(depth))
+  Place { re: @re.with_words(words), im: @im.with_words(words), depth }
+}
