@@ -1,0 +1,143 @@
+// Draws a view from coarse to fine, in slices that are short enough to go between keystrokes.
+//
+// Each pass halves the distance between samples. After a pass, the limit on iterations is doubled
+// for as long as that uncovers more, and the undecided orbits carry on from where they stopped.
+import ./grid { Grid }
+import ./orbit { Fuel }
+import ./picture { Picture, Sample, first_stride }
+import ./place { Place }
+import ./plane { Plane, Probe }
+
+// The samples are dealt out to this many lanes, which the cores share.
+const lane_count = 32
+
+// A lane's work in one slice, which takes a millisecond or two.
+pub const slice_fuel = 400_000
+
+// What it costs to start an orbit and store its result.
+const probe_fuel = 100
+
+const first_limit = 256
+
+// A point that hasn't escaped after this many iterations is drawn as inside.
+pub const max_limit = 1 << 23
+
+// `next` numbers the lane's next sample in this pass, `resuming` has the orbits to carry on with,
+// and `found` has the results that aren't in the picture yet.
+type Lane {
+  next: Size,
+  resuming: List<Probe> = [],
+  undecided: List<Probe> = [],
+  found: List<(Int, Int, Sample)> = [],
+}
+
+// One sweep over every `stride`th sample of every `stride`th row.
+type Pass { stride: Size, columns: Size, size: Size }
+
+fn Pass.new(grid: Grid, stride: Size) -> Pass {
+  columns = grid.width.ceil_div(stride)
+  Pass { stride, columns, size: columns * grid.height.ceil_div(stride) }
+}
+
+// Returns none if an earlier pass took that sample.
+fn Pass.sample(self, number: Size) -> (Int, Int)? {
+  (column, row) = (number % @columns, number / @columns)
+  if @stride < first_stride and column % 2 == 0 and row % 2 == 0 { return none }
+  (column * @stride, row * @stride)
+}
+
+fn Lane.has_work(self, pass: Pass) -> Bool { @next < pass.size or not @resuming.is_empty() }
+
+fn Lane.next_probe(edit self, plane: Plane, pass: Pass) -> Probe? {
+  if @resuming.pop() is some(probe) { return probe }
+  (x, y) = try pass.sample(replace(edit @next, @next + lane_count))
+  plane.probe(x, y)
+}
+
+fn Lane.work(edit self, plane: Plane, pass: Pass, limit: Size, allowance: Fuel) {
+  var fuel = allowance
+  while fuel > 0 and @has_work(pass) {
+    var probe = @next_probe(plane, pass) else continue
+    match plane.run(edit probe, limit, edit fuel) {
+      :escaped(count) => @found.push((probe.x, probe.y, :escaped(count)))
+      :inside => @found.push((probe.x, probe.y, :inside))
+      :undecided => {
+        @found.push((probe.x, probe.y, :inside))
+        @undecided.push(probe)
+      }
+      :paused => @resuming.push(probe)
+    }
+
+    fuel -= probe_fuel
+  }
+}
+
+// `late_escapes` counts the samples that needed more than half of the limit.
+pub type Drawing {
+  pub readonly picture: Picture,
+  pub readonly limit: Size = first_limit,
+  pub readonly is_done: Bool = false,
+  plane: Plane,
+  pass: Pass,
+  lanes: List<Lane>,
+  escapes: Size = 0,
+  late_escapes: Size = 0,
+}
+
+pub fn Drawing.new(place: Place, grid: Grid) -> Drawing {
+  Drawing {
+    picture: Picture.new(grid),
+    plane: Plane.new(place, grid),
+    pass: Pass.new(grid, first_stride),
+    lanes: List.filled_by(lane_count, next => Lane { next }),
+  }
+}
+
+// The distance between the samples that are being taken now.
+pub fn Drawing.stride(self) -> Size { @pass.stride }
+
+// Does one slice of the work.
+pub fn Drawing.advance(edit self, fuel: Fuel = slice_fuel) {
+  if @is_done { return }
+
+  @lanes.parallel_each((_, edit lane) => lane.work(@plane, @pass, @limit, fuel))
+  @collect_results()
+  if not @lanes.any(lane => lane.has_work(@pass)) { @finish_pass() }
+}
+
+fn Drawing.collect_results(edit self) {
+  for edit lane in @lanes {
+    for (x, y, sample) in lane.found {
+      @picture.set(x, y, sample)
+      if sample is :escaped(count) {
+        @escapes += 1
+        if count > F64(@limit / 2) { @late_escapes += 1 }
+      }
+    }
+
+    lane.found.clear()
+  }
+}
+
+fn Drawing.finish_pass(edit self) {
+  if @needs_higher_limit() {
+    @limit *= 2
+    @late_escapes = 0
+    for edit lane in @lanes { swap(edit lane.resuming, edit lane.undecided) }
+  } else if @pass.stride > 1 {
+    @pass = Pass.new(@picture.grid, @pass.stride / 2)
+    for first, edit lane in @lanes { lane.next = first }
+  } else {
+    @is_done = true
+    @lanes.clear()
+  }
+}
+
+// More iterations are worth it if a noticeable share of the samples is undecided, and either the
+// last doubling let a fair number escape, or none has escaped yet, as happens deep down.
+fn Drawing.needs_higher_limit(self) -> Bool {
+  undecided = @lanes.sum(lane => lane.undecided.size)
+  @limit < max_limit
+    and undecided * 500 > @pass.size
+    and (@escapes == 0 or @late_escapes * 500 > @pass.size)
+}

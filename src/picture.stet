@@ -1,0 +1,33 @@
+// What's known so far about each sample of a view.
+import ./grid { Grid }
+
+// The first pass takes one sample in this many each way, and each later pass halves the stride.
+pub const first_stride = 16
+
+// A point that hasn't escaped yet counts as inside.
+pub type Sample = unknown | inside | escaped(F64)
+
+pub type Picture { pub readonly grid: Grid, samples: List<Sample> }
+  where samples.size == grid.size()
+
+pub fn Picture.new(grid: Grid) -> Picture {
+  Picture { grid, samples: List.filled(grid.size(), :unknown) }
+}
+
+pub fn Picture.set(edit self, x: Int, y: Int, sample: Sample) {
+  @samples[y * @grid.width + x] = sample
+}
+
+pub fn Picture.at(self, x: Int, y: Int) -> Sample { @samples[y * @grid.width + x] }
+
+// Until a sample is known, the corner of the smallest block around it that has one stands in.
+pub fn Picture.best_at(self, x: Int, y: Int) -> Sample {
+  var stride = 1
+  while stride <= first_stride {
+    sample = @at(x & -stride, y & -stride)
+    if sample is not :unknown { return sample }
+    stride *= 2
+  }
+
+  :unknown
+}
