@@ -100,6 +100,10 @@ pub fn Drawing.stride(self) -> Size { @pass.stride }
 pub fn Drawing.advance(edit self, fuel: Fuel = slice_fuel) {
   if @is_done { return }
 
+  // The center's orbit is worked out on one core, so it gets the fuel of several lanes.
+  @plane.prepare(@limit, 8 * fuel)
+  if not @plane.is_ready(@limit) { return }
+
   @lanes.parallel_each((_, edit lane) => lane.work(@plane, @pass, @limit, fuel))
   @collect_results()
   if not @lanes.any(lane => lane.has_work(@pass)) { @finish_pass() }

@@ -1,4 +1,7 @@
-import ./helpers { finished, place_near }
+import big { Integer }
+import ./fixed { Fixed }
+import ./helpers { deep_copy, deeper_copy, finished, place_near }
+import ./place { Offset }
 
 type Small = Int where 1 <= it <= 12
 
@@ -18,7 +21,7 @@ test "every sample ends up as the textbook loop has it" (
   rows: Small,
   depth: Small,
 ) {
-  place = place_near(-0.15625, 1.03125, depth - 1)
+  place = place_near("-0.15625", "1.03125", depth - 1)
   grid = Grid.new(columns, rows)
   drawing = finished(place, grid)
   for y in 0..grid.height {
@@ -42,7 +45,7 @@ test "the first slice covers the whole view coarsely" {
 }
 
 test "the size of the slices doesn't change the picture" {
-  place = place_near(-0.7436, 0.1318, 9)
+  place = each(place_near("-0.7436", "0.1318", 9), deep_copy(97))
   var drawing = Drawing.new(place, Grid.new(6, 2))
   fuel = each(1, 150, 7000)
   while not drawing.is_done { drawing.advance(fuel) }
@@ -51,10 +54,82 @@ test "the size of the slices doesn't change the picture" {
 
 test "the limit rises until a slow view shows something" {
   // Every point here takes about 31,000 iterations.
-  drawing = finished(place_near(-0.75, 0.0001, 32), Grid.new(4, 2))
+  drawing = finished(place_near("-0.75", "0.0001", 32), Grid.new(4, 2))
   expect drawing.limit == 32_768 and drawing.picture.at(0, 0) is :escaped(_)
 }
 
 test "a view that's all inside is finished at the first limit" {
-  expect finished(place_near(-0.1, 0.0, 6), Grid.new(20, 6)).limit == first_limit
+  expect finished(place_near("-0.1", "0.0", 6), Grid.new(20, 6)).limit == first_limit
+}
+
+fn as_integer(number: Fixed) -> Integer {
+  var units = Integer.from_int(number.whole)
+  for word in number.fraction { units = units.shl(52).add_int(word) }
+  units
+}
+
+// The textbook loop again, in the library's big integers.
+fn exact_escape_time(c: (Fixed, Fixed), limit: Size) -> Size? {
+  bits = 52 * c.0.words()
+  (c_re, c_im) = (as_integer(c.0), as_integer(c.1))
+  escape = Integer.from_int(65_536).shl(2 * bits)
+  var re = c_re, im = c_im
+  for iterations in 1..=limit {
+    (re_squared, im_squared) = (re.mul(re), im.mul(im))
+    if re_squared.add(im_squared).compare(escape) > 0 { return iterations }
+    (re, im) = (re_squared.sub(im_squared).shr(bits).add(c_re), re.mul(im).shr(bits - 1).add(c_im))
+  }
+
+  none
+}
+
+// Returns how many samples are inside.
+fn check_every_sample(place: Place, grid: Grid) -> Size {
+  drawing = finished(place, grid)
+  var inside = 0
+  for y in 0..grid.height {
+    for x in 0..grid.width {
+      sample = drawing.picture.at(x, y)
+      if exact_escape_time(place.point(grid.offset(x, y)), drawing.limit) is some(iterations) {
+        expect sample is :escaped(count) and count.is_near(F64(iterations) - 2.5, 0.6)
+      } else {
+        expect sample is :inside
+        inside += 1
+      }
+    }
+  }
+
+  inside
+}
+
+test "the picture is right on both sides of the switch to fixed point" {
+  grid = Grid.new(6, 2)
+  expect grid.arithmetic(deep_copy(38)) is :float(_)
+  expect grid.arithmetic(deep_copy(39)) is :fixed_point
+
+  // The copy itself is narrower than a float's last digit, so a float sample that fell right on it
+  // would have no one right answer. This puts it between two samples.
+  beside = deep_copy(each(36..42)).moved(Offset { re: grid.pitch / 3, im: 0 })
+  _ = check_every_sample(beside else panic("it's in reach"), grid)
+}
+
+test "a deep copy of the set is drawn, whether the center is inside it or not" {
+  grid = Grid.new(6, 2)
+  place = deep_copy(98).moved(grid.offset(each(2, 6, 9), each(1, 4))) else panic("it's in reach")
+  expect 0 < check_every_sample(place, grid) < grid.size()
+}
+
+test "the picture is right beyond the range of an F64" {
+  grid = Grid.new(3, 1)
+  _ = check_every_sample(deeper_copy(each(290, 700, 1060)), grid)
+}
+
+test "a copy of the set beyond the range of an F64 is drawn" {
+  grid = Grid.new(3, 1)
+  expect 0 < check_every_sample(deeper_copy(1123), grid) < grid.size()
+}
+
+test "deep views are right at the tip, far outside and well inside" {
+  (re, im) = each(("-2.0", "0.0"), ("2.9", "-2.9"), ("0.0", "0.0"), ("-1.0", "0.1"), ("0.0", "1.0"))
+  _ = check_every_sample(place_near(re, im, each(60, 400)), Grid.new(3, 1))
 }

@@ -1,24 +1,58 @@
 // Starts and runs the orbits of a view's samples, in the arithmetic that its depth calls for.
+import ./deep_orbit { DeepOrbit }
 import ./grid { FloatSpacing, Grid, float_coordinate }
 import ./orbit { FloatOrbit, Fuel, Outcome }
 import ./place { Place }
+import ./reference { Reference }
+import ./scaled { Scaled }
 
-pub type Plane { grid: Grid, center: (F64, F64), spacing: FloatSpacing }
+type Center = float(re: F64, im: F64, spacing: FloatSpacing) | deep(Reference, tick_shift: Size)
+type Orbit = float(FloatOrbit) | deep(DeepOrbit)
+
+pub type Plane { grid: Grid, center: Center }
 
 // A sample whose orbit is under way.
-pub type Probe { pub readonly x: Int, pub readonly y: Int, orbit: FloatOrbit }
+pub type Probe { pub readonly x: Int, pub readonly y: Int, orbit: Orbit }
 
 pub fn Plane.new(place: Place, grid: Grid) -> Plane {
-  :float(spacing) = grid.arithmetic(place) else panic("only float views can be drawn so far")
-  Plane { grid, center: (place.re.to_float(), place.im.to_float()), spacing }
+  center: Center = match grid.arithmetic(place) {
+    :float(spacing) => :float(place.re.to_float(), place.im.to_float(), spacing)
+    :fixed_point => :deep(Reference.new(place), place.tick_shift())
+  }
+
+  Plane { grid, center }
+}
+
+// Returns whether probes can be run up to this limit. Until they can, call `prepare`.
+pub fn Plane.is_ready(self, limit: Size) -> Bool {
+  if @center is :deep(reference, _) { reference.is_ready(limit) } else { true }
+}
+
+pub fn Plane.prepare(edit self, limit: Size, allowance: Fuel) {
+  if edit @center is :deep(reference, _) { reference.extend(limit, allowance) }
 }
 
 pub fn Plane.probe(self, x: Int, y: Int) -> Probe {
-  (right, up) = @grid.steps_from_center(x, y)
-  c = (float_coordinate(@center.0, right, @spacing), float_coordinate(@center.1, up, @spacing))
-  Probe { x, y, orbit: FloatOrbit.new(c) }
+  orbit: Orbit = match @center {
+    :float(re, im, spacing) => {
+      (right, up) = @grid.steps_from_center(x, y)
+      :float(FloatOrbit((float_coordinate(re, right, spacing), float_coordinate(im, up, spacing))))
+    }
+    :deep(_, tick_shift) => {
+      ticks = @grid.offset(x, y)
+      :deep(DeepOrbit(Scaled(F64(ticks.re), F64(ticks.im), -tick_shift)))
+    }
+  }
+
+  Probe { x, y, orbit }
 }
 
 pub fn Plane.run(self, edit probe: Probe, limit: Size, edit fuel: Fuel) -> Outcome {
-  probe.orbit.run(limit, edit fuel)
+  match edit probe.orbit {
+    :float(orbit) => orbit.run(limit, edit fuel)
+    :deep(orbit) => {
+      :deep(reference, _) = @center else panic("the probe came from another plane")
+      orbit.run(reference, limit, edit fuel)
+    }
+  }
 }

@@ -1,0 +1,91 @@
+// Following the orbit of a point that floats can't tell from the view's center.
+//
+// If the center's orbit is Z, and the point is `offset` away, then its own orbit is Z + d, where
+// each step takes d to (2Z + d)·d + offset. That needs few digits however deep the view is. The
+// digits would be lost where Z + d is smaller than d, so there d becomes the whole of z, and the
+// center's orbit is followed again from its start at 0.
+import ./orbit { Fuel, Outcome, caught_exponent, escape_norm, escaped_after }
+import ./reference { Reference }
+import ./scaled { Scaled }
+
+// Plain floats are used while d is above 2 to this power, so that its square can't underflow.
+const least_float_exponent = -300
+const least_float_norm = 1.0.ldexp(2 * least_float_exponent)
+
+// The most steps in plain floats at a time, which keeps their stretch in range.
+const burst_size = 16
+
+const float_step_fuel = 2
+const scaled_step_fuel = 12
+
+// `at` is the position in the center's orbit that `difference` is measured from, and the size of
+// `stretch` is the factor by which the orbit has spread its neighborhood.
+pub type DeepOrbit {
+  offset: Scaled,
+  difference: Scaled,
+  at: Size = 1,
+  iterations: Size = 1,
+  stretch: Scaled = Scaled(1.0, 0.0),
+}
+
+pub fn DeepOrbit.new(offset: Scaled) -> DeepOrbit { DeepOrbit { offset, difference: offset } }
+
+pub fn DeepOrbit.run(edit self, reference: Reference, limit: Size, edit fuel: Fuel) -> Outcome {
+  require reference.is_ready(limit)
+
+  loop {
+    z = reference.points[@at].plus(@difference)
+    (re, im) = z.to_floats()
+    norm = re * re + im * im
+    if norm > escape_norm { return escaped_after(@iterations, norm) }
+    if @stretch.exponent < caught_exponent { return :inside }
+    if @iterations >= limit { return :undecided }
+    if fuel <= 0 { return :paused }
+
+    if @at == reference.points.size - 1 or z.is_smaller_than(@difference) {
+      (@difference, @at) = (z, 0)
+    }
+
+    if @difference.exponent > least_float_exponent {
+      fuel -= float_step_fuel * @step_in_floats(reference.points, limit)
+    } else {
+      @step_scaled(reference.points[@at], z)
+    }
+
+    fuel -= scaled_step_fuel
+  }
+}
+
+// Since 2Z + d is Z + z, this takes both.
+fn DeepOrbit.step_scaled(edit self, center: Scaled, z: Scaled) {
+  @difference = center.plus(z).times(@difference).plus(@offset)
+  @stretch = @stretch.times(z).doubled()
+  @at += 1
+  @iterations += 1
+}
+
+// Takes at least one step, and stops as soon as `run` has something to see to. Returns how many it
+// took.
+fn DeepOrbit.step_in_floats(edit self, points: [Scaled], limit: Size) -> Size {
+  (offset_re, offset_im) = @offset.to_floats()
+  most = min(burst_size, min(limit - @iterations, points.size - 1 - @at))
+  var d = @difference.to_floats(), stretch = 1.0, steps = 0
+  while steps < most {
+    center = points[@at + steps].to_floats()
+    (re, im) = (center.0 + d.0, center.1 + d.1)
+    norm = re * re + im * im
+    d_norm = d.0 * d.0 + d.1 * d.1
+    if steps > 0 and (norm > escape_norm or norm < d_norm or d_norm < least_float_norm) { break }
+
+    (sum_re, sum_im) = (2.0 * center.0 + d.0, 2.0 * center.1 + d.1)
+    d = (sum_re * d.0 - sum_im * d.1 + offset_re, sum_re * d.1 + sum_im * d.0 + offset_im)
+    stretch *= 4.0 * norm
+    steps += 1
+  }
+
+  @difference = Scaled(d.0, d.1)
+  @stretch = @stretch.times(Scaled(stretch.sqrt(), 0.0))
+  @at += steps
+  @iterations += steps
+  steps
+}

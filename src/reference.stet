@@ -1,0 +1,42 @@
+// The orbit of a deep view's center, worked out in long fixed point. Every sample then follows only
+// its small difference from this orbit (deep_orbit.stet).
+import ./fixed { Fixed }
+import ./orbit { Fuel, escape_norm }
+import ./place { Place }
+import ./scaled { Scaled }
+
+// `points[n]` is z after n iterations, rounded, and `z` is the last of them in full.
+pub type Reference {
+  pub readonly points: List<Scaled>,
+  c: (Fixed, Fixed),
+  z: (Fixed, Fixed),
+  has_escaped: Bool = false,
+}
+
+pub fn Reference.new(place: Place) -> Reference {
+  c = (place.re.with_words(place.words_needed()), place.im.with_words(place.words_needed()))
+  Reference { points: [Scaled(0.0, 0.0), Scaled.of_fixed(c.0, c.1)], c, z: c }
+}
+
+// Returns whether samples can follow it for this many iterations.
+pub fn Reference.is_ready(self, limit: Size) -> Bool { @has_escaped or @points.size > limit }
+
+// Takes at least one step, unless it's ready.
+pub fn Reference.extend(edit self, limit: Size, allowance: Fuel) {
+  words = @c.0.words()
+  step_fuel = 60 + 10 * words + words * words / 3
+  for _ in 0..allowance.ceil_div(step_fuel) {
+    if @is_ready(limit) { return }
+    @step()
+  }
+}
+
+fn Reference.step(edit self) {
+  (re, im) = @z
+  @z = (re.plus(im).times(re.minus(im)).plus(@c.0), re.plus(re).times(im).plus(@c.1))
+  point = Scaled.of_fixed(@z.0, @z.1)
+  @points.push(point)
+
+  (x, y) = point.to_floats()
+  @has_escaped = x * x + y * y > escape_norm
+}
