@@ -4,6 +4,7 @@
 // each step takes d to (2Z + d)·d + offset. That needs few digits however deep the view is. The
 // digits would be lost where Z + d is smaller than d, so there d becomes the whole of z, and the
 // center's orbit is followed again from its start at 0.
+import ./jumps { Jump, steps_to_next_jump }
 import ./orbit { Fuel, Outcome, caught_exponent, escape_norm, escaped_after }
 import ./reference { Reference }
 import ./scaled { Scaled }
@@ -11,9 +12,6 @@ import ./scaled { Scaled }
 // Plain floats are used while d is above 2 to this power, so that its square can't underflow.
 const least_float_exponent = -300
 const least_float_norm = 1.0.ldexp(2 * least_float_exponent)
-
-// The most steps in plain floats at a time, which keeps their stretch in range.
-const burst_size = 16
 
 const float_step_fuel = 2
 const scaled_step_fuel = 12
@@ -46,7 +44,9 @@ pub fn DeepOrbit.run(edit self, reference: Reference, limit: Size, edit fuel: Fu
       (@difference, @at) = (z, 0)
     }
 
-    if @difference.exponent > least_float_exponent {
+    if reference.jumps.longest(@at, limit - @iterations, @difference, @offset) is some(jump) {
+      @take_jump(jump)
+    } else if @difference.exponent > least_float_exponent {
       fuel -= float_step_fuel * @step_in_floats(reference.points, limit)
     } else {
       @step_scaled(reference.points[@at], z)
@@ -54,6 +54,13 @@ pub fn DeepOrbit.run(edit self, reference: Reference, limit: Size, edit fuel: Fu
 
     fuel -= scaled_step_fuel
   }
+}
+
+fn DeepOrbit.take_jump(edit self, jump: Jump) {
+  @difference = jump.apply(@difference, @offset)
+  @stretch = @stretch.times(jump.slope)
+  @at += jump.steps
+  @iterations += jump.steps
 }
 
 // Since 2Z + d is Z + z, this takes both.
@@ -68,7 +75,7 @@ fn DeepOrbit.step_scaled(edit self, center: Scaled, z: Scaled) {
 // took.
 fn DeepOrbit.step_in_floats(edit self, points: [Scaled], limit: Size) -> Size {
   (offset_re, offset_im) = @offset.to_floats()
-  most = min(burst_size, min(limit - @iterations, points.size - 1 - @at))
+  most = min(steps_to_next_jump(@at), min(limit - @iterations, points.size - 1 - @at))
   var d = @difference.to_floats(), stretch = 1.0, steps = 0
   while steps < most {
     center = points[@at + steps].to_floats()

@@ -133,3 +133,14 @@ test "deep views are right at the tip, far outside and well inside" {
   (re, im) = each(("-2.0", "0.0"), ("2.9", "-2.9"), ("0.0", "0.0"), ("-1.0", "0.1"), ("0.0", "1.0"))
   _ = check_every_sample(place_near(re, im, each(60, 400)), Grid.new(3, 1))
 }
+
+test "jumps keep a deep picture cheap" {
+  // Step by step, its 960 samples would need over 1,500 slices of this size.
+  var drawing = Drawing.new(deeper_copy(1000), Grid.new(20, 6)), slices = 0
+  while not drawing.is_done {
+    drawing.advance(fuel: 2000)
+    slices += 1
+  }
+
+  expect slices < 100
+}

@@ -1,6 +1,7 @@
 // The orbit of a deep view's center, worked out in long fixed point. Every sample then follows only
 // its small difference from this orbit (deep_orbit.stet).
 import ./fixed { Fixed }
+import ./jumps { Jumps }
 import ./orbit { Fuel, escape_norm }
 import ./place { Place }
 import ./scaled { Scaled }
@@ -8,6 +9,7 @@ import ./scaled { Scaled }
 // `points[n]` is z after n iterations, rounded, and `z` is the last of them in full.
 pub type Reference {
   pub readonly points: List<Scaled>,
+  pub readonly jumps: Jumps = Jumps.new(),
   c: (Fixed, Fixed),
   z: (Fixed, Fixed),
   has_escaped: Bool = false,
@@ -36,6 +38,7 @@ fn Reference.step(edit self) {
   @z = (re.plus(im).times(re.minus(im)).plus(@c.0), re.plus(re).times(im).plus(@c.1))
   point = Scaled.of_fixed(@z.0, @z.1)
   @points.push(point)
+  @jumps.follow(@points)
 
   (x, y) = point.to_floats()
   @has_escaped = x * x + y * y > escape_norm
