@@ -45,7 +45,9 @@ pub fn App.steer(edit self, move: Move) {
     return
   }
 
+  image = @image.after(move)
   @jump_to(place)
+  @image = image
 }
 
 // Moves about an eighth of the picture's height for each step.
@@ -56,6 +58,7 @@ pub fn App.pan(edit self, right: Int, down: Int) {
 
 pub fn App.next_palette(edit self) {
   @palette = @palette.next()
+  @image = Image.blank(@grid())
   @image.develop(@drawing.picture, @palette)
   @notice = "Colors: {@palette.name}"
 }

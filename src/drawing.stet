@@ -61,10 +61,7 @@ fn Lane.work(edit self, plane: Plane, pass: Pass, limit: Size, allowance: Fuel) 
     match plane.run(edit probe, limit, edit fuel) {
       :escaped(count) => @found.push((probe.x, probe.y, :escaped(count)))
       :inside => @found.push((probe.x, probe.y, :inside))
-      :undecided => {
-        @found.push((probe.x, probe.y, :inside))
-        @undecided.push(probe)
-      }
+      :undecided => @undecided.push(probe)
       :paused => @resuming.push(probe)
     }
 
@@ -128,7 +125,16 @@ fn Drawing.finish_pass(edit self) {
     @limit *= 2
     @late_escapes = 0
     for edit lane in @lanes { swap(edit lane.resuming, edit lane.undecided) }
-  } else if @pass.stride > 1 {
+    return
+  }
+
+  // If these were blacked out any sooner, a deep view would flash black while its limit rose.
+  for lane in @lanes {
+    for probe in lane.undecided { @picture.set(probe.x, probe.y, :inside) }
+  }
+
+  @picture.blur = @pass.stride
+  if @pass.stride > 1 {
     @pass = Pass.new(@picture.grid, @pass.stride / 2)
     for first, edit lane in @lanes { lane.next = first }
   } else {

@@ -1,3 +1,4 @@
+import ./drawing { Drawing }
 import ./helpers { deep_copy, finished }
 import ./place { Place }
 
@@ -15,6 +16,44 @@ test "the set is black, and what's outside it isn't" {
 
 test "a deep view gets as wide a range of colors as a shallow one" {
   image = developed(each(Place.home(), deep_copy(70)), :ocean)
-  expect image.pixels.any(pixel => 0.0 < pixel.green < 30.0)
-  expect image.pixels.any(pixel => pixel.green > 200.0)
+  expect image.pixels.any(pixel => 0.0 < pixel.color.green < 30.0)
+  expect image.pixels.any(pixel => pixel.color.green > 200.0)
+}
+
+test "a pan shifts the old pixels, and leaves the new edge blank" {
+  before = developed(Place.home(), :ocean)
+  after = before.after(Move { right: 3, down: -2 })
+  expect after.at(10, 10) == before.at(13, 8)
+  expect after.at(37, 10) == black and after.at(10, 1) == black
+}
+
+test "after a move, the set is already about where it will be drawn" {
+  start = Place.home().at_depth(1)
+  move = each(Move { right: 5, down: -4, levels: 1 }, Move { right: 2, down: 1 })
+  guess = developed(start, :ocean).after(move)
+  actual = developed(move.destination(start, Grid.new(40, 12)) else panic("it's in reach"), :ocean)
+  var misses = 0
+  for n, pixel in guess.pixels {
+    if pixel.blur < first_stride and pixel.color == black and actual.pixels[n].color != black {
+      misses += 1
+    }
+  }
+
+  expect guess.pixels.count(pixel => pixel.color == black) > 100 and misses < 10
+}
+
+test "sharp pixels outlast the coarse passes, but nothing old is left at the end" {
+  (grid, move) =
+    (Grid.new(40, 12), each(Move { right: 3 }, Move { levels: 1 }, Move { levels: -1 }))
+  start = Place.home().at_depth(1)
+  place = move.destination(start, grid) else panic("it's in reach")
+  var image = developed(start, :ember).after(move), drawing = Drawing.new(place, grid)
+  carried = image.at(20, 8)
+  while not drawing.is_done {
+    if drawing.stride() > 2 { expect image.at(20, 8) == carried }
+    drawing.advance()
+    image.develop(drawing.picture, :ocean)
+  }
+
+  expect image == developed(place, :ocean)
 }

@@ -4,10 +4,11 @@ import ./grid { Grid }
 // The first pass takes one sample in this many each way, and each later pass halves the stride.
 pub const first_stride = 16
 
-// A point that hasn't escaped yet counts as inside.
+// A point that didn't escape within the limit on iterations counts as inside.
 pub type Sample = unknown | inside | escaped(F64)
 
-pub type Picture { pub readonly grid: Grid, samples: List<Sample> }
+// `blur` is the stride of the last pass that was finished, or of the first if none was.
+pub type Picture { pub readonly grid: Grid, pub blur: Size = first_stride, samples: List<Sample> }
   where samples.size == grid.size()
 
 pub fn Picture.new(grid: Grid) -> Picture {

@@ -1,6 +1,6 @@
 // What the screen shows, and what each key does.
 import extra/term_ui as ui
-import extra/tui { Frame, Key, Style }
+import extra/tui { Frame, Key, MouseEvent, Style }
 import ./app { App }
 import ./grid { Cells }
 import ./image { Image }
@@ -22,6 +22,7 @@ pub fn show(edit app: App) {
     if Cells.of(columns) is some(across) and Cells.of(rows) is some(down) {
       app.fit(across, down)
       ui.canvas((edit frame) => paint(edit frame, app.image))
+      ui.on_event(event => event is :mouse(mouse) and steer_by_mouse(edit app, mouse))
     }
   })
 
@@ -69,4 +70,18 @@ fn steering_keys(edit app: App) {
   if is_either_pressed(:char('+'), :char('=')) { app.steer(Move { levels: 1 }) }
   if is_either_pressed(:char('-'), :char('_')) { app.steer(Move { levels: -1 }) }
   if is_either_pressed(:home, :char('0')) { app.jump_to(Place.home()) }
+}
+
+// A click dives into that spot, and the wheel zooms while the spot stays under the pointer. Returns
+// whether the event was one of those.
+fn steer_by_mouse(edit app: App, mouse: MouseEvent) -> Bool {
+  (right, down) = (mouse.column - app.image.width / 2, 2 * mouse.row - app.image.height / 2)
+  match mouse.act {
+    :press(:left) => app.steer(Move { right, down, levels: 1 })
+    :scroll_up => app.steer(Move { right: right / 2, down: down / 2, levels: 1 })
+    :scroll_down => app.steer(Move { right: -right, down: -down, levels: -1 })
+    else => return false
+  }
+
+  true
 }

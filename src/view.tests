@@ -51,6 +51,16 @@ test "the keys move and zoom" {
   expect rig.app.place == Place.home()
 }
 
+test "a click dives into a spot, and the wheel zooms around one" {
+  var rig = Rig.new()
+  expect rig.press("\x1b[<0;51;12M").contains("×2  floats  256 iterations  -0.1818 +0.0000i")
+
+  before = rig.app.place
+  expect rig.press("\x1b[<64;21;5M").contains("×4 ")
+  _ = rig.press("\x1b[<65;21;5M")
+  expect rig.app.place == before
+}
+
 test "the arithmetic changes on the way down" {
   var rig = Rig.new()
   expect rig.press("+".repeat(34)).contains("floats")
