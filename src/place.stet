@@ -1,4 +1,5 @@
 // Where the viewer is: an exact center and a depth, whatever the terminal's size.
+import json { Json }
 import ./fixed { Fixed, word_bits }
 
 // Distances within a view are whole numbers of ticks, and this many bits of them make up
@@ -21,6 +22,8 @@ pub type Place { pub readonly re: Fixed, pub readonly im: Fixed, pub readonly de
   claim @re.fraction.size * word_bits >= @depth + tick_bits + spare_bits,
     "has too few digits for its depth"
   claim is_in_reach(@re) and is_in_reach(@im), "is too far from the set"
+
+pub Place is Json
 
 fn is_in_reach(coordinate: Fixed) -> Bool { -reach <= coordinate.whole < reach }
 

@@ -1,0 +1,49 @@
+// The file of bookmarks. It holds every word of each coordinate, so nothing is rounded.
+import io
+import json { Json }
+import ./place { Place }
+
+pub data Bookmark { saved: Moment, place: Place }
+
+// The oldest comes first.
+pub data Shelf { bookmarks: List<Bookmark> }
+pub Shelf is Json { is_saved = true }
+
+// The keys aren't read while a save waits for another copy of the program to finish its own.
+const longest_wait = 500ms
+
+// `contents` is none if there's no file yet.
+fn parse(contents: [u8]?) -> List<Bookmark> {
+  // Whatever was written reads back exactly.
+  claim every shelf: Shelf {
+    if contents is some(text) and json.spells(text, shelf) {
+      succeeds and result == shelf.bookmarks
+    }
+  }
+
+  text = contents else return []
+  json.decode_saved<Shelf>(text).bookmarks
+}
+
+// Fails if the old contents can't be read, since replacing them might destroy bookmarks.
+fn with_added(contents: [u8]?, bookmark: Bookmark) -> List<u8> {
+  // What's written is all that the file held before, and then exactly this bookmark.
+  claim if contents is none {
+    succeeds and json.spells(result, Shelf { bookmarks: [bookmark] })
+  }
+
+  claim if parse(contents) returns held {
+    succeeds and json.spells(result, Shelf { bookmarks: held + [bookmark] })
+  }
+
+  json.encode(Shelf { bookmarks: parse(contents) + [bookmark] }).into_bytes()
+}
+
+pub fn load(file: Path) -> List<Bookmark> {
+  contents = io.read(file) catch io.Error { reason: :missing, .. } { return [] }
+  parse(contents)
+}
+
+pub fn add(file: Path, bookmark: Bookmark) {
+  io.update(file, wait: longest_wait, contents => with_added(contents, bookmark))
+}
