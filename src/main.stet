@@ -1,4 +1,4 @@
-// dive
+// dive [FILE]
 //
 // Explores the Mandelbrot set on the terminal until the viewer quits.
 import cli
@@ -7,19 +7,27 @@ import screen_io { ScreenIo }
 import terminal
 import extra/term_ui as ui
 import ./app { App }
+import ./panels { Panel }
 import ./view
 
 // Explores the Mandelbrot set.
-data Options is cli.Cli {}
+data Options {
+  file: cli.File?,  // where bookmarks are kept, or else dive-bookmarks.json in this folder
+}
+
+Options is cli.Cli { file as "FILE" }
 
 // How long the program has to finish after a signal such as SIGTERM.
 const time_to_stop = 5s
 
 // Takes over the terminal, runs the view until it ends, and then puts the terminal back.
-fn run_on_screen(edit app: App) -> ui.Ending {
+fn run_on_screen(bookmark_file: Path) -> ui.Ending {
+  var app = App.new(), panel = Panel.closed
   (ending, received) = terminal.full_screen(time_to_stop, screen => with ScreenIo = screen.io() {
     // `ui.run` would copy the whole drawing for each event.
-    ui.run_without_undo((edit provider) => with ui.View = edit provider { view.show(edit app) })
+    ui.run_without_undo((edit provider) => with ui.View = edit provider {
+      view.show(edit app, edit panel, bookmark_file)
+    })
   })
 
   // If a signal stopped the program, it exits by that signal once main has returned.
@@ -28,9 +36,9 @@ fn run_on_screen(edit app: App) -> ui.Ending {
 }
 
 fn main() -> u8 {
-  _ = cli.read<Options>("dive") catch e { return cli.report(e) }
-  var app = App.new()
-  ending = run_on_screen(edit app) catch e {
+  options = cli.read<Options>("dive") catch e { return cli.report(e) }
+  bookmark_file: Path = options.file?.path() else "dive-bookmarks.json"
+  ending = run_on_screen(bookmark_file) catch e {
     return io.report(1, "dive: can't use the terminal: {e}")
   }
 

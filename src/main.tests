@@ -1,9 +1,10 @@
 // These tests run the real main on a fake terminal. Time is simulated, so waiting takes no time.
 import sockets { FakeSignals }
-import system { FakeEnv, FakeLog, FakeStdin, FakeStdout }
+import system { FakeDisk, FakeEnv, FakeLog, FakeStdin, FakeStdout }
 import unix { FakeTerminal }
 
 with Env = FakeEnv.new(),
+  Fs, Disk, FileInfo, FileControl = FakeDisk.new(),
   Log = FakeLog.new(),
   Signals = FakeSignals.new(),
   Stdin = FakeStdin { input: [], stays_open: true },
@@ -17,6 +18,15 @@ test "q quits, and the terminal is put back" {
   Stdin.after(2s, "q")
   expect main() == 0 and Terminal.mode is :normal
   expect Stdout.out.contains("×2")
+}
+
+test "bookmarks go in the file that's named, or else in the usual one" {
+  run_as_written()
+  is_named = each(true, false)
+  if is_named { Env.arguments = ["mine.json"] }
+  Stdin.after(1s, "bq")
+  expect main() == 0
+  expect Fs.files.keys() == [if is_named { "mine.json" } else { "dive-bookmarks.json" }]
 }
 
 test "Ctrl-C isn't a success" {

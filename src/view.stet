@@ -6,6 +6,7 @@ import ./grid { Cells }
 import ./image { Image }
 import ./movement { Move }
 import ./palette { Color }
+import ./panels { Panel }
 import ./place { Place }
 import ./status
 
@@ -13,11 +14,11 @@ import ./status
 const slice_gap = 1ms
 const notice_time = 3s
 
-const key_hints = "arrows move  +/- zoom  p colors  0 home  q quit"
+const key_hints = "arrows move  +/- zoom  b bookmark  o open  p colors  0 home  q quit"
 
 // This runs again after every key or timer, so the state changes only inside handlers, apart from
 // `fit`, which is safe to repeat.
-pub fn show(edit app: App) {
+pub fn show(edit app: App, edit panel: Panel, bookmark_file: Path) {
   ui.with_size((columns, rows) => {
     if Cells.of(columns) is some(across) and Cells.of(rows) is some(down) {
       app.fit(across, down)
@@ -28,8 +29,11 @@ pub fn show(edit app: App) {
 
   status_lines(edit app)
   steering_keys(edit app)
+  if ui.is_pressed(:char('b')) { panels.save_bookmark(edit app, bookmark_file) }
+  if ui.is_pressed(:char('o')) { panel = panels.open_bookmarks(edit app, bookmark_file) }
   if ui.is_pressed(:char('p')) { app.next_palette() }
   if ui.is_pressed(:char('q')) { ui.quit() }
+  panels.show(edit panel, edit app)
   if app.is_busy() and ui.every("work", slice_gap) { app.work() }
 }
 

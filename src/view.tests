@@ -1,7 +1,10 @@
-import ./helpers { place_near }
+import system { FakeDisk }
+import ./helpers { deeper_copy, place_near }
+
+with Fs, Disk, FileInfo, FileControl = FakeDisk.new()
 
 // The view, running with no terminal.
-type Rig { app: App, session: ui.Session }
+type Rig { app: App, panel: Panel = :closed, session: ui.Session }
 
 fn Rig.new(size: (Int, Int) = (80, 24)) -> Rig {
   var rig = Rig { app: App.new(), session: ui.Session.new(size) }
@@ -10,7 +13,9 @@ fn Rig.new(size: (Int, Int) = (80, 24)) -> Rig {
 }
 
 fn Rig.frame(edit self) -> Frame {
-  @session.render((edit provider) => with ui.View = edit provider { show(edit @app) })
+  @session.render((edit provider) => with ui.View = edit provider {
+    show(edit @app, edit @panel, "marks.json")
+  })
 }
 
 // Returns the text on the screen afterward.
@@ -94,6 +99,35 @@ test "p changes the colors" {
   var rig = Rig.new((40, 10))
   before = rig.wait(10).runs()[0]
   expect rig.press("p").contains("Colors: ember") and rig.frame().runs()[0] != before
+}
+
+test "a later run goes back to exactly the bookmarked place, on another terminal" {
+  var first = Rig.new()
+  first.app.jump_to(deeper_copy(1123))
+  expect first.press("lkb").contains("Bookmarked ×1.1e338 in")
+  deep = first.app.place
+  _ = first.press("0+b")
+
+  var second = Rig.new((101, 37))
+  listing = second.press("o")
+  expect listing.contains("×2 ") and listing.contains("×1.1e338")
+  expect not second.press("\x1b[B\r").contains("Bookmarks") and second.app.place == deep
+}
+
+test "closing the list of bookmarks stays put" {
+  var rig = Rig.new()
+  expect rig.press("o").contains("no bookmarks yet")
+  expect rig.press("b+o").contains("Bookmarks")
+  expect not rig.press(each("\x1b", "q")).contains("Bookmarks")
+  expect rig.app.place.depth == 1 and not rig.session.has_quit()
+}
+
+test "trouble with the file is shown, and the dive goes on" {
+  var rig = Rig.new()
+  Fs.free_bytes = 0
+  expect rig.press("b").contains("Not saved")
+  Fs.files["marks.json"] = copy "shopping list".bytes
+  expect rig.press("o").contains("Can't read") and rig.press("+").contains("×2 ")
 }
 
 type Small = Int where 0 <= it <= 12

@@ -1,0 +1,68 @@
+// The dialogs that open over the picture.
+import time
+import extra/term_ui as ui
+import extra/tui { Style }
+import ./app { App }
+import ./bookmarks { Bookmark }
+import ./status
+
+pub type Panel = closed | bookmarks(List<Bookmark>, selected: Size)
+
+pub fn save_bookmark(edit app: App, file: Path) {
+  bookmarks.add(file, Bookmark { saved: Clock.now(), place: app.place }) catch e {
+    app.notice = "Not saved, since {file.display()} can't be updated: {e}"
+    return
+  }
+
+  app.notice = "Bookmarked {status.magnification(app.place)} in {file.display()}"
+}
+
+// The file is read each time, since another copy of the program may have added to it.
+pub fn open_bookmarks(edit app: App, file: Path) -> Panel {
+  saved = bookmarks.load(file) catch e {
+    app.notice = "Can't read {file.display()}: {e}"
+    return :closed
+  }
+
+  if saved.is_empty() {
+    app.notice = "There are no bookmarks yet. Press b to save this view."
+    return :closed
+  }
+
+  :bookmarks(saved.reversed(), 0)
+}
+
+pub fn show(edit panel: Panel, edit app: App) {
+  stays_open = match edit panel {
+    :closed => true
+    :bookmarks(saved, selected) => bookmark_list(saved, edit selected, edit app)
+  }
+
+  if not stays_open { panel = :closed }
+}
+
+fn is_dismissed() -> Bool { ui.is_pressed(:escape) | ui.is_pressed(:char('q')) }
+
+// Returns whether it stays open.
+fn bookmark_list(saved: [Bookmark], edit selected: Size, edit app: App) -> Bool {
+  var stays_open = true
+  ui.dialog("bookmarks", "Bookmarks", width: :fixed(66), () => {
+    rows: ui.Length = :fixed(min(saved.size, 12))
+    selected =
+      ui.list("saved", saved.size, selected, height: rows, n => ui.label(describe(saved[n])))
+    ui.label("Enter go there  Esc close", style: Style { dim: true })
+    if ui.is_pressed(:enter) {
+      app.jump_to(saved[selected].place)
+      stays_open = false
+    }
+
+    if is_dismissed() { stays_open = false }
+  })
+
+  stays_open
+}
+
+fn describe(bookmark: Bookmark) -> Text {
+  zoom = status.magnification(bookmark.place).pad_end(12)
+  "{time.date(bookmark.saved)}  {zoom}  {status.coordinates(bookmark.place, 14)}"
+}
