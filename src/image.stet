@@ -43,9 +43,8 @@ fn blur_at(picture: Picture, x: Int, y: Int) -> Size? {
 
 fn average(picture: Picture, x: Int, y: Int, exposure: Exposure, palette: Palette) -> Color {
   var mean = black
-  for n in 0..samples_per_pixel * samples_per_pixel {
-    (right, down) = (n % samples_per_pixel, n / samples_per_pixel)
-    color = match picture.best_at(x * samples_per_pixel + right, y * samples_per_pixel + down) {
+  for n, sample in picture.pixel_samples(x, y) {
+    color = match sample {
       :escaped(count) => exposure.color(count, palette)
       :inside | :unknown => black
     }

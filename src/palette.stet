@@ -62,7 +62,12 @@ pub fn Exposure.of(picture: Picture) -> Exposure {
   Exposure { lowest, spread: max(counts[counts.size * 3 / 4] - lowest, least_spread) }
 }
 
+// At least three quarters of the escape times are no higher than this.
+pub fn Exposure.upper_quartile(self) -> F64 { @lowest + @spread }
+
 // The colors change ever more slowly toward the set, where escape times shoot up.
-pub fn Exposure.color(self, count: F64, palette: Palette) -> Color {
-  palette.at(3.0 * (1.0 + max(count - @lowest, 0.0) / @spread).ln())
+pub fn Exposure.position(self, count: F64) -> F64 {
+  3.0 * (1.0 + max(count - @lowest, 0.0) / @spread).ln()
 }
+
+pub fn Exposure.color(self, count: F64, palette: Palette) -> Color { palette.at(@position(count)) }

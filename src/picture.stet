@@ -1,5 +1,5 @@
 // What's known so far about each sample of a view.
-import ./grid { Grid }
+import ./grid { Grid, samples_per_pixel }
 
 // The first pass takes one sample in this many each way, and each later pass halves the stride.
 pub const first_stride = 16
@@ -31,4 +31,14 @@ pub fn Picture.best_at(self, x: Int, y: Int) -> Sample {
   }
 
   :unknown
+}
+
+pub fn Picture.pixel_samples(self, x: Int, y: Int) -> [Sample; 4] {
+  (left, top) = (x * samples_per_pixel, y * samples_per_pixel)
+  [
+    @best_at(left, top),
+    @best_at(left + 1, top),
+    @best_at(left, top + 1),
+    @best_at(left + 1, top + 1),
+  ]
 }
