@@ -1,9 +1,11 @@
 // The explorer's state, and what the viewer can do to it. It knows nothing about the terminal.
-import ./drawing { Drawing }
+import ./drawing { Drawing, slice_fuel }
 import ./grid { Cells, Grid }
 import ./image { Image }
 import ./movement { Move }
+import ./orbit { Fuel }
 import ./palette { Palette }
+import ./pilot { Pilot, dive_toward, has_seen_enough }
 import ./place { Place }
 
 // `notice` is a message to show for a moment.
@@ -13,6 +15,7 @@ pub type App {
   pub readonly image: Image,
   pub notice: Text = "",
   palette: Palette = :ocean,
+  pilot: Pilot? = none,
 }
 
 // It has one cell until `fit` is called.
@@ -32,22 +35,32 @@ pub fn App.fit(edit self, columns: Cells, rows: Cells) {
   @image = Image.blank(grid)
 }
 
-// Whatever was being drawn is abandoned.
-pub fn App.jump_to(edit self, take place: Place) {
+// Whatever was being drawn is abandoned. `image` is shown until there's something better.
+fn App.arrive(edit self, take place: Place, take image: Image) {
   @drawing = Drawing.new(place, @grid())
-  @image = Image.blank(@grid())
+  @image = image
   @place = place
 }
 
-pub fn App.steer(edit self, move: Move) {
+fn App.make_move(edit self, move: Move) {
   place = move.destination(@place, @grid()) else {
     @notice = "There's nothing more out there."
     return
   }
 
-  image = @image.after(move)
-  @jump_to(place)
-  @image = image
+  @arrive(place, @image.after(move))
+}
+
+pub fn App.jump_to(edit self, place: Place) {
+  claim @place == place
+
+  @stop_autopilot()
+  @arrive(place, Image.blank(@grid()))
+}
+
+pub fn App.steer(edit self, move: Move) {
+  @stop_autopilot()
+  @make_move(move)
 }
 
 // Moves about an eighth of the picture's height for each step.
@@ -63,10 +76,24 @@ pub fn App.next_palette(edit self) {
   @notice = "Colors: {@palette.name}"
 }
 
-pub fn App.is_busy(self) -> Bool { not @drawing.is_done }
+pub fn App.is_on_autopilot(self) -> Bool { @pilot is not none }
+pub fn App.start_autopilot(edit self, seed: u64) { @pilot = Pilot.new(seed) }
+pub fn App.stop_autopilot(edit self) { @pilot = none }
+
+pub fn App.is_busy(self) -> Bool { not @drawing.is_done or @is_on_autopilot() }
 
 // Does one short slice of work.
-pub fn App.work(edit self) {
-  @drawing.advance()
+pub fn App.work(edit self, fuel: Fuel = slice_fuel) {
+  if has_seen_enough(@drawing, @place.depth) { @fly() }
+  @drawing.advance(fuel)
   @image.develop(@drawing.picture, @palette)
+}
+
+fn App.fly(edit self) {
+  edit pilot = @pilot else return
+  match pilot.decide(@drawing, @place.depth) {
+    :dive(part) => @make_move(dive_toward(part, @grid()))
+    :back_out(levels) => @make_move(Move { levels: -levels })
+    :go_home => @arrive(Place.home(), Image.blank(@grid()))
+  }
 }

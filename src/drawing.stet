@@ -74,6 +74,7 @@ pub type Drawing {
   pub readonly picture: Picture,
   pub readonly limit: Size = first_limit,
   pub readonly is_done: Bool = false,
+  pub readonly slices: Size = 0,
   plane: Plane,
   pass: Pass,
   lanes: List<Lane>,
@@ -96,6 +97,8 @@ pub fn Drawing.stride(self) -> Size { @pass.stride }
 // Does one slice of the work.
 pub fn Drawing.advance(edit self, fuel: Fuel = slice_fuel) {
   if @is_done { return }
+
+  @slices += 1
 
   // The center's orbit is worked out on one core, so it gets the fuel of several lanes.
   @plane.prepare(@limit, 8 * fuel)

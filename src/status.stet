@@ -34,6 +34,7 @@ fn arithmetic(app: App) -> Text {
 }
 
 fn progress(app: App) -> Str {
+  if app.is_on_autopilot() { return "pilot" }
   if app.drawing.is_done { return "sharp" }
 
   match app.drawing.stride() {

@@ -14,7 +14,7 @@ import ./status
 const slice_gap = 1ms
 const notice_time = 3s
 
-const key_hints = "arrows move  +/- zoom  b bookmark  o open  p colors  0 home  q quit"
+const key_hints = "arrows move  +/- zoom  a autopilot  b bookmark  o open  p colors  0 home  q quit"
 
 // This runs again after every key or timer, so the state changes only inside handlers, apart from
 // `fit`, which is safe to repeat.
@@ -29,6 +29,8 @@ pub fn show(edit app: App, edit panel: Panel, bookmark_file: Path) {
 
   status_lines(edit app)
   steering_keys(edit app)
+  if is_either_pressed(:char('a'), :char(' ')) { toggle_autopilot(edit app) }
+  if ui.is_pressed(:escape) { app.stop_autopilot() }
   if ui.is_pressed(:char('b')) { panels.save_bookmark(edit app, bookmark_file) }
   if ui.is_pressed(:char('o')) { panel = panels.open_bookmarks(edit app, bookmark_file) }
   if ui.is_pressed(:char('p')) { app.next_palette() }
@@ -65,6 +67,11 @@ fn status_lines(edit app: App) {
 }
 
 fn is_either_pressed(key: Key, other: Key) -> Bool { ui.is_pressed(key) | ui.is_pressed(other) }
+
+fn toggle_autopilot(edit app: App) {
+  if app.is_on_autopilot() { return app.stop_autopilot() }
+  app.start_autopilot(seed: u64(Random.below(1 << 32)))
+}
 
 fn steering_keys(edit app: App) {
   if is_either_pressed(:left, :char('h')) { app.pan(-1, 0) }

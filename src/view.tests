@@ -130,6 +130,18 @@ test "trouble with the file is shown, and the dive goes on" {
   expect rig.press("o").contains("Can't read") and rig.press("+").contains("×2 ")
 }
 
+test "a starts the autopilot, and a, Esc or steering stops it" {
+  var rig = Rig.new((40, 10))
+  expect rig.press("a").contains("pilot  ×1 ")
+  _ = rig.wait(40, gap: 100ms)
+  expect rig.app.place.depth >= 2
+  expect not rig.press(each("a", "\x1b", "l", "-")).contains("pilot  ×")
+
+  place = rig.app.place
+  _ = rig.wait(40, gap: 100ms)
+  expect rig.app.place == place
+}
+
 type Small = Int where 0 <= it <= 12
 
 test "no keys on a terminal of any size break it" (columns: Small, rows: Small, choices: List<u8>) {

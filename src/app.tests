@@ -1,0 +1,54 @@
+import ./helpers { finished, place_near }
+import ./survey { survey }
+
+fn flying_from(place: Place, seed: u64 = 1, size: (Cells, Cells) = (24, 8)) -> App {
+  var app = App.new()
+  app.fit(size.0, size.1)
+  app.jump_to(place)
+  app.start_autopilot(seed)
+  app
+}
+
+fn App.fly_one_leg(edit self) {
+  start = @place
+  while @place == start { @work() }
+}
+
+fn App.shows_a_feature(self) -> Bool {
+  survey(finished(@place, @grid()).picture, 0).any(part => part.variety > 0)
+}
+
+test "the autopilot goes past floats and still has something to look at" {
+  set_time_limit(120s)
+  var app = flying_from(Place.home(), seed: each(1, 2, 3))
+  for _ in 0..60 { app.fly_one_leg() }
+  expect app.place.depth == 60 and app.grid().arithmetic(app.place) is :fixed_point
+  expect app.shows_a_feature()
+}
+
+test "the autopilot backs out of a featureless view, and then dives again" {
+  (re, im) = each(("-0.1", "0.1"), ("-1.0", "0.0"), ("0.6", "0.6"), ("2.9", "2.9"))
+  var app = flying_from(place_near(re, im, 70))
+  app.fly_one_leg()
+  expect app.place.depth == 69
+
+  for _ in 0..30 { app.fly_one_leg() }
+  expect app.place.depth >= 15 and app.shows_a_feature()
+}
+
+test "the autopilot doesn't wait for ever on a view that stays black" {
+  // At the cusp, no orbit is decided within millions of iterations.
+  var app = flying_from(place_near("0.25", "0.0", 100), size: (4, 2))
+  for _ in 0..325 { app.work(fuel: 2000) }
+  expect app.place.depth == 100 and not app.drawing.is_done
+  app.work(fuel: 2000)
+  expect app.place.depth == 99
+}
+
+test "steering by hand takes over from the autopilot" {
+  var app = flying_from(Place.home())
+  if each(true, false) { app.pan(1, 0) } else { app.jump_to(Place.home()) }
+  place = app.place
+  for _ in 0..30 { app.work() }
+  expect app.place == place and not app.is_busy()
+}

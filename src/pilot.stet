@@ -1,0 +1,62 @@
+// The autopilot's decisions.
+import random { Rng }
+import ./drawing { Drawing }
+import ./grid { Grid, samples_per_pixel }
+import ./movement { Move }
+import ./survey { Part, survey }
+
+pub type Course = dive(Part) | back_out(levels: Size) | go_home
+
+// `setbacks` is how many featureless views have been met lately. Each one makes the next retreat
+// longer, so the pilot can't go in and out of one dead end for ever.
+pub fn choose(parts: [Part], depth: Size, setbacks: Size) -> Course {
+  // It dives exactly when there's a feature, and then into a part that no other beats.
+  claim (result is :dive(_)) == parts.any(part => part.variety > 0)
+  claim if result is :dive(chosen) {
+    parts.has(chosen) and every part in parts { part.variety <= chosen.variety }
+  }
+
+  // Otherwise it really does back out, and goes home only if there's no level left above.
+  claim if result is :back_out(levels) { 1 <= levels <= depth }
+  claim if result is :go_home { depth == 0 }
+
+  if parts.max_by(part => part.variety) is some(best) and best.variety > 0 { return :dive(best) }
+  if depth == 0 { :go_home } else { :back_out(min(setbacks + 1, depth)) }
+}
+
+// Zooms in as near to this part as it can without leaving what's on the screen.
+pub fn dive_toward(part: Part, grid: Grid) -> Move {
+  (across, down) = (grid.width / samples_per_pixel / 4, grid.height / samples_per_pixel / 4)
+  Move { right: part.right.clamp(-across, across), down: part.down.clamp(-down, down), levels: 1 }
+}
+
+// `daring` is how many iterations each level may add before a spot counts as too slow. It's drawn
+// by lot, which sends each dive a different way. `dead_end` is the depth of the deepest one lately.
+pub type Pilot { rng: Rng, daring: Size, setbacks: Size = 0, dead_end: Size = 0 }
+
+fn draw_daring(edit rng: Rng) -> Size { 20 + rng.below(100) }
+
+pub fn Pilot.new(seed: u64) -> Pilot {
+  var rng = random.new(seed)
+  daring = draw_daring(edit rng)
+  Pilot { rng, daring }
+}
+
+// It waits for the sharp picture, but some take hours. After a few seconds' work, or more where the
+// numbers are very long, it goes by what can be seen.
+pub fn has_seen_enough(drawing: Drawing, depth: Size) -> Bool {
+  drawing.is_done or drawing.slices >= 300 + depth / 4
+}
+
+pub fn Pilot.decide(edit self, drawing: Drawing, depth: Size) -> Course {
+  course = choose(survey(drawing.picture, allowance: @daring * (depth + 2)), depth, @setbacks)
+  if course is not :dive(_) {
+    @setbacks += 1
+    @dead_end = max(@dead_end, depth)
+    @daring = draw_daring(edit @rng)
+  } else if depth >= @dead_end {
+    (@setbacks, @dead_end) = (0, 0)
+  }
+
+  course
+}

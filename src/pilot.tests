@@ -1,0 +1,25 @@
+import ./helpers { finished, place_near }
+import ./place { Place }
+
+test "each featureless view in a row makes the retreat longer" {
+  var pilot = Pilot.new(1)
+  black = finished(place_near("0.0", "0.0", 20), Grid.new(8, 3))
+  expect pilot.decide(black, 20) == :back_out(1)
+  expect pilot.decide(black, 19) == :back_out(2)
+
+  // Finding something on the way down again isn't enough. It has to get past the dead end.
+  varied = finished(Place.home(), Grid.new(8, 3))
+  expect pilot.decide(varied, 17) is :dive(_)
+  expect pilot.decide(black, 18) == :back_out(3)
+  expect pilot.decide(varied, 20) is :dive(_)
+  expect pilot.decide(black, 21) == :back_out(1)
+}
+
+test "a dive keeps the chosen part in view" (columns: u8, rows: u8) {
+  grid = Grid.new(1 + columns % 60, 1 + rows % 20)
+  for part in survey(Drawing.new(Place.home(), grid).picture, 0) {
+    move = dive_toward(part, grid)
+    expect (part.right - move.right).abs() <= grid.width / 8 + 1
+    expect (part.down - move.down).abs() <= grid.height / 8 + 1
+  }
+}
