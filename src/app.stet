@@ -1,5 +1,6 @@
 // The explorer's state, and what the viewer can do to it. It knows nothing about the terminal.
 import ./drawing { Drawing, slice_fuel }
+import ./glide { Glide, frame_time }
 import ./grid { Cells, Grid }
 import ./image { Image }
 import ./movement { Move }
@@ -7,6 +8,9 @@ import ./orbit { Fuel }
 import ./palette { Palette }
 import ./pilot { Pilot, dive_toward, has_seen_enough }
 import ./place { Place }
+
+// Keys are read in the gap between two slices of work.
+pub const slice_gap = 1ms
 
 // `notice` is a message to show for a moment.
 pub type App {
@@ -16,6 +20,7 @@ pub type App {
   pub notice: Text = "",
   palette: Palette = :ocean,
   pilot: Pilot? = none,
+  glide: Glide? = none,
 }
 
 // It has one cell until `fit` is called.
@@ -33,6 +38,7 @@ pub fn App.fit(edit self, columns: Cells, rows: Cells) {
 
   @drawing = Drawing.new(@place, grid)
   @image = Image.blank(grid)
+  @glide = none
 }
 
 // Whatever was being drawn is abandoned. `image` is shown until there's something better.
@@ -40,6 +46,7 @@ fn App.arrive(edit self, take place: Place, take image: Image) {
   @drawing = Drawing.new(place, @grid())
   @image = image
   @place = place
+  @glide = none
 }
 
 fn App.make_move(edit self, move: Move) {
@@ -80,20 +87,38 @@ pub fn App.is_on_autopilot(self) -> Bool { @pilot is not none }
 pub fn App.start_autopilot(edit self, seed: u64) { @pilot = Pilot.new(seed) }
 pub fn App.stop_autopilot(edit self) { @pilot = none }
 
-pub fn App.is_busy(self) -> Bool { not @drawing.is_done or @is_on_autopilot() }
-
-// Does one short slice of work.
-pub fn App.work(edit self, fuel: Fuel = slice_fuel) {
-  if has_seen_enough(@drawing, @place.depth) { @fly() }
-  @drawing.advance(fuel)
-  @image.develop(@drawing.picture, @palette)
+pub fn App.shown(self) -> read Image {
+  if @glide is some(under_way) { under_way.shown } else { @image }
 }
 
-fn App.fly(edit self) {
-  edit pilot = @pilot else return
-  match pilot.decide(@drawing, @place.depth) {
-    :dive(part) => @make_move(dive_toward(part, @grid()))
-    :back_out(levels) => @make_move(Move { levels: -levels })
-    :go_home => @arrive(Place.home(), Image.blank(@grid()))
+// Returns how soon to call `work`, or none if there's nothing to do.
+pub fn App.next_work(self) -> Duration? {
+  if not @drawing.is_done { return slice_gap }
+  if @glide is not none or @is_on_autopilot() { frame_time } else { none }
+}
+
+// Does one short slice of work.
+pub fn App.work(edit self, now: Duration, fuel: Fuel = slice_fuel) {
+  if @glide is some(last) and last.is_over(now) { @glide = none }
+  if @glide is none and has_seen_enough(@drawing, @place.depth) { @fly(now) }
+  if not @drawing.is_done {
+    @drawing.advance(fuel)
+    @image.develop(@drawing.picture, @palette)
   }
+
+  if edit @glide is some(under_way) { under_way.update(@image, now) }
+}
+
+fn App.fly(edit self, now: Duration) {
+  edit pilot = @pilot else return
+  course = pilot.decide(@drawing, @place.depth)
+  move = match course {
+    :dive(part) => dive_toward(part, @grid())
+    :back_out(levels) => Move { levels: -levels }
+    :go_home => Move {}
+  }
+
+  glide = Glide.new(@image, move, now)
+  if course is :go_home { @arrive(Place.home(), Image.blank(@grid())) } else { @make_move(move) }
+  @glide = glide
 }

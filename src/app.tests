@@ -1,3 +1,4 @@
+import tasks
 import ./helpers { finished, place_near }
 import ./survey { survey }
 
@@ -9,9 +10,14 @@ fn flying_from(place: Place, seed: u64 = 1, size: (Cells, Cells) = (24, 8)) -> A
   app
 }
 
+fn next_second() -> Duration {
+  _ = tasks.sleep(1s)
+  Clock.now() - Moment.epoch()
+}
+
 fn App.fly_one_leg(edit self) {
   start = @place
-  while @place == start { @work() }
+  while @place == start { @work(next_second()) }
 }
 
 fn App.shows_a_feature(self) -> Bool {
@@ -39,9 +45,9 @@ test "the autopilot backs out of a featureless view, and then dives again" {
 test "the autopilot doesn't wait for ever on a view that stays black" {
   // At the cusp, no orbit is decided within millions of iterations.
   var app = flying_from(place_near("0.25", "0.0", 100), size: (4, 2))
-  for _ in 0..325 { app.work(fuel: 2000) }
+  for _ in 0..325 { app.work(0s, fuel: 2000) }
   expect app.place.depth == 100 and not app.drawing.is_done
-  app.work(fuel: 2000)
+  app.work(0s, fuel: 2000)
   expect app.place.depth == 99
 }
 
@@ -49,6 +55,6 @@ test "steering by hand takes over from the autopilot" {
   var app = flying_from(Place.home())
   if each(true, false) { app.pan(1, 0) } else { app.jump_to(Place.home()) }
   place = app.place
-  for _ in 0..30 { app.work() }
-  expect app.place == place and not app.is_busy()
+  for _ in 0..30 { app.work(next_second()) }
+  expect app.place == place and app.next_work() is none
 }

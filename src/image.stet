@@ -57,27 +57,47 @@ fn average(picture: Picture, x: Int, y: Int, exposure: Exposure, palette: Palett
 
 // Returns this image as it looks after the move.
 pub fn Image.after(self, move: Move) -> Image {
-  @reframed(F64(move.right), F64(move.down), 1.0.ldexp(move.levels))
+  zoom = 1.0.ldexp(move.levels)
+  @redrawn((x, y) => {
+    pixel =
+      @pixel_near(F64(move.right) + x / zoom, F64(move.down) + y / zoom) else return blank_pixel
+    Pixel { ..pixel, blur: min(pixel.blur << max(move.levels, 0), first_stride) }
+  })
 }
 
-// Centers the image on the point that's this many pixels away, and magnifies it.
-fn Image.reframed(self, right: F64, down: F64, zoom: F64) -> Image {
-  // The center is a sample, and a pixel's middle is between two of those.
-  (center_x, center_y) = (F64(@width) / 2.0 - 0.25, F64(@height) / 2.0 - 0.25)
-  pixels = List.filled_by(@pixels.size, n => {
-    x = center_x + right + (F64(n % @width) - center_x) / zoom
-    y = center_y + down + (F64(n / @width) - center_y) / zoom
-    pixel = @between_pixels(x, y)
-    blur = if zoom > 1.0 { min(2 * pixel.blur, first_stride) } else { pixel.blur }
-    Pixel { ..pixel, blur }
+// Returns what's seen when this share of a move is done. `to` is the image at its end, which fades
+// in. The zoom is steady, and around the one point that stays where it is on the screen.
+pub fn Image.part_way(self, to: Image, move: Move, share: F64) -> Image {
+  (zoom, full_zoom) = ((F64(move.levels) * share).exp2(), 1.0.ldexp(move.levels))
+  traveled = if move.levels == 0 { share } else { (1.0 - 1.0 / zoom) / (1.0 - 1.0 / full_zoom) }
+  (right, down) = (F64(move.right), F64(move.down))
+  @redrawn((x, y) => {
+    (old_x, old_y) = (right * traveled + x / zoom, down * traveled + y / zoom)
+    earlier = @pixel_near(old_x, old_y)
+    later = to.pixel_near((old_x - right) * full_zoom, (old_y - down) * full_zoom)
+    if earlier is some(first) and later is some(last) {
+      Pixel { ..last, color: first.color.toward(last.color, share * share) }
+    } else {
+      earlier else later else blank_pixel
+    }
   })
+}
 
+// The view's center is on a sample, and a pixel's middle is between two of those.
+fn Image.center(self) -> (F64, F64) { (F64(@width) / 2.0 - 0.25, F64(@height) / 2.0 - 0.25) }
+
+// Returns an image of the same size. `pixel_at` is given each pixel's distance from the center.
+fn Image.redrawn(self, pixel_at: fn(F64, F64) -> Pixel) -> Image {
+  (x, y) = @center()
+  pixels = List.filled_by(@pixels.size, n => pixel_at(F64(n % @width) - x, F64(n / @width) - y))
   Image { width: @width, height: @height, pixels }
 }
 
-// Blends the four pixels around a point. Within a pixel of the edge, the edge is repeated.
-fn Image.between_pixels(self, x: F64, y: F64) -> Pixel {
-  if not (-1.0 < x < F64(@width) and -1.0 < y < F64(@height)) { return blank_pixel }
+// Blends the four pixels around the point that's this far from the center. Within a pixel of the
+// edge, the edge is repeated, and beyond that there's none.
+fn Image.pixel_near(self, across: F64, down: F64) -> Pixel? {
+  (x, y) = (@center().0 + across, @center().1 + down)
+  if not (-1.0 < x < F64(@width) and -1.0 < y < F64(@height)) { return none }
 
   (left, right) = (x.to_int_clamped(0, @width - 1), x.ceil().to_int_clamped(0, @width - 1))
   (top, bottom) = (y.to_int_clamped(0, @height - 1), y.ceil().to_int_clamped(0, @height - 1))

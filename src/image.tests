@@ -57,3 +57,16 @@ test "sharp pixels outlast the coarse passes, but nothing old is left at the end
 
   expect image == developed(place, :ocean)
 }
+
+fn looks_the_same(one: Image, other: Image) -> Bool {
+  every n, pixel in one.pixels {
+    (pixel.color.green - other.pixels[n].color.green).abs() < 0.01
+  }
+}
+
+test "a glide starts at one image and ends at the other" {
+  (from, to) = (developed(Place.home(), :ocean), developed(deep_copy(70), :ember))
+  move = each(Move { right: 7, down: -3, levels: 1 }, Move { levels: -3 }, Move {})
+  expect looks_the_same(from.part_way(to, move, 0.0), from)
+  expect looks_the_same(from.part_way(to, move, 1.0), to)
+}

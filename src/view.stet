@@ -10,8 +10,6 @@ import ./panels { Panel }
 import ./place { Place }
 import ./status
 
-// Keys are read in the gap between two slices of work.
-const slice_gap = 1ms
 const notice_time = 3s
 
 const key_hints = "arrows move  +/- zoom  a autopilot  b bookmark  o open  p colors  0 home  q quit"
@@ -22,7 +20,7 @@ pub fn show(edit app: App, edit panel: Panel, bookmark_file: Path) {
   ui.with_size((columns, rows) => {
     if Cells.of(columns) is some(across) and Cells.of(rows) is some(down) {
       app.fit(across, down)
-      ui.canvas((edit frame) => paint(edit frame, app.image))
+      ui.canvas((edit frame) => paint(edit frame, app.shown()))
       ui.on_event(event => event is :mouse(mouse) and steer_by_mouse(edit app, mouse))
     }
   })
@@ -36,7 +34,7 @@ pub fn show(edit app: App, edit panel: Panel, bookmark_file: Path) {
   if ui.is_pressed(:char('p')) { app.next_palette() }
   if ui.is_pressed(:char('q')) { ui.quit() }
   panels.show(edit panel, edit app)
-  if app.is_busy() and ui.every("work", slice_gap) { app.work() }
+  if app.next_work() is some(gap) and ui.every("work", gap) { app.work(ui.elapsed()) }
 }
 
 // Each cell shows two pixels: the upper as a half block, and the lower as its background.

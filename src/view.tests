@@ -1,4 +1,5 @@
 import system { FakeDisk }
+import ./app { slice_gap }
 import ./helpers { deeper_copy, place_near }
 
 with Fs, Disk, FileInfo, FileControl = FakeDisk.new()
@@ -140,6 +141,21 @@ test "a starts the autopilot, and a, Esc or steering stops it" {
   place = rig.app.place
   _ = rig.wait(40, gap: 100ms)
   expect rig.app.place == place
+}
+
+test "the autopilot glides, with a new frame about 30 times a second" {
+  var rig = Rig.new((40, 10))
+  _ = rig.wait(20)
+  _ = rig.press("a")
+  var last = rig.wait(1, gap: 33ms).runs()
+  for _ in 0..27 {
+    next = rig.wait(1, gap: 33ms).runs()
+    expect next != last and rig.app.place.depth == 1
+    last = next
+  }
+
+  _ = rig.wait(1, gap: 33ms)
+  expect rig.app.place.depth == 2
 }
 
 type Small = Int where 0 <= it <= 12

@@ -1,0 +1,33 @@
+// The autopilot's smooth way from one view to the next. It's only a matter of what's shown: the
+// viewer's place is the new view from the start, and that's drawn in the meantime.
+import ./image { Image }
+import ./movement { Move }
+
+pub const frame_time = 33ms
+pub const frame_count = 28
+
+// Times are measured from the program's start.
+pub type Glide {
+  pub readonly shown: Image,
+  from: Image,
+  move: Move,
+  start: Duration,
+  frame: Int = 0,
+}
+
+pub fn Glide.new(from: Image, move: Move, start: Duration) -> Glide {
+  Glide { shown: from, from, move, start }
+}
+
+pub fn Glide.is_over(self, now: Duration) -> Bool { now - @start >= frame_time * frame_count }
+
+// A frame changes every cell, so the terminal gets a new one only when it's due.
+pub fn Glide.update(edit self, to: Image, now: Duration) {
+  require not @is_over(now)
+
+  frame = (now - @start).ms() / frame_time.ms()
+  if frame == @frame { return }
+
+  @frame = frame
+  @shown = @from.part_way(to, @move, F64(frame) / F64(frame_count))
+}
