@@ -4,9 +4,10 @@ import extra/term_ui as ui
 import extra/tui { Style }
 import ./app { App }
 import ./bookmarks { Bookmark }
+import ./place { Place }
 import ./status
 
-pub type Panel = closed | bookmarks(List<Bookmark>, selected: Size)
+pub type Panel = closed | help | coordinates | bookmarks(List<Bookmark>, selected: Size)
 
 pub fn save_bookmark(edit app: App, file: Path) {
   bookmarks.add(file, Bookmark { saved: Clock.now(), place: app.place }) catch e {
@@ -32,9 +33,12 @@ pub fn open_bookmarks(edit app: App, file: Path) -> Panel {
   :bookmarks(saved.reversed(), 0)
 }
 
+// Each dialog's function returns whether it stays open.
 pub fn show(edit panel: Panel, edit app: App) {
   stays_open = match edit panel {
     :closed => true
+    :help => help()
+    :coordinates => coordinates(app.place)
     :bookmarks(saved, selected) => bookmark_list(saved, edit selected, edit app)
   }
 
@@ -43,7 +47,42 @@ pub fn show(edit panel: Panel, edit app: App) {
 
 fn is_dismissed() -> Bool { ui.is_pressed(:escape) | ui.is_pressed(:char('q')) }
 
-// Returns whether it stays open.
+const key_descriptions = [
+  ("arrows, h j k l", "move"),
+  ("+ and -", "zoom in and out"),
+  ("click, wheel", "dive into a spot, zoom around it"),
+  ("a, Space", "start or stop the autopilot"),
+  ("b", "bookmark this view"),
+  ("o", "open a bookmark"),
+  ("c", "show the coordinates in full"),
+  ("p", "change the colors"),
+  ("0, Home", "go back to the whole set"),
+  ("q", "quit"),
+]
+
+fn help() -> Bool {
+  var stays_open = true
+  ui.dialog("help", "Keys", width: :fixed(54), () => {
+    for (keys, effect) in key_descriptions { ui.label("{keys.pad_end(17)}{effect}") }
+    ui.label("Esc close", style: Style { dim: true })
+    if is_dismissed() | ui.is_pressed(:char('?')) { stays_open = false }
+  })
+
+  stays_open
+}
+
+fn coordinates(place: Place) -> Bool {
+  var stays_open = true
+  ui.dialog("coordinates", "Center at {status.magnification(place)}", width: :fixed(66), () => {
+    ui.text(place.re.decimal(status.useful_places(place)))
+    ui.text("{place.im.decimal(status.useful_places(place))}i")
+    ui.label("Esc close", style: Style { dim: true })
+    if is_dismissed() | ui.is_pressed(:char('c')) { stays_open = false }
+  })
+
+  stays_open
+}
+
 fn bookmark_list(saved: [Bookmark], edit selected: Size, edit app: App) -> Bool {
   var stays_open = true
   ui.dialog("bookmarks", "Bookmarks", width: :fixed(66), () => {

@@ -12,7 +12,7 @@ import ./status
 
 const notice_time = 3s
 
-const key_hints = "arrows move  +/- zoom  a autopilot  b bookmark  o open  p colors  0 home  q quit"
+const key_hints = "arrows move  +/- zoom  a autopilot  b bookmark  o open  ? help  q quit"
 
 // This runs again after every key or timer, so the state changes only inside handlers, apart from
 // `fit`, which is safe to repeat.
@@ -31,6 +31,8 @@ pub fn show(edit app: App, edit panel: Panel, bookmark_file: Path) {
   if ui.is_pressed(:escape) { app.stop_autopilot() }
   if ui.is_pressed(:char('b')) { panels.save_bookmark(edit app, bookmark_file) }
   if ui.is_pressed(:char('o')) { panel = panels.open_bookmarks(edit app, bookmark_file) }
+  if ui.is_pressed(:char('c')) { panel = :coordinates }
+  if ui.is_pressed(:char('?')) { panel = :help }
   if ui.is_pressed(:char('p')) { app.next_palette() }
   if ui.is_pressed(:char('q')) { ui.quit() }
   panels.show(edit panel, edit app)

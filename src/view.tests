@@ -158,6 +158,20 @@ test "the autopilot glides, with a new frame about 30 times a second" {
   expect rig.app.place.depth == 2
 }
 
+test "? lists the keys" {
+  var rig = Rig.new()
+  expect rig.press("?").contains("start or stop the autopilot")
+  expect not rig.press(each("?", "\x1b")).contains("Keys")
+}
+
+test "c shows as many digits as the depth calls for" {
+  var rig = Rig.new()
+  rig.app.jump_to(place_near("-0.123456789012345678901234567890123456789", "0.75", 100))
+  screen = rig.press("c")
+  expect screen.contains("-0.1234567890123456789012345678901234 ")
+  expect screen.contains("+0.7500000000000000000000000000000000i")
+}
+
 type Small = Int where 0 <= it <= 12
 
 test "no keys on a terminal of any size break it" (columns: Small, rows: Small, choices: List<u8>) {
