@@ -12,6 +12,9 @@ import ./place { Place }
 // Keys are read in the gap between two slices of work.
 pub const slice_gap = 1ms
 
+// A long dive would look much the same throughout in one set of colors.
+const levels_per_palette = 40
+
 // `notice` is a message to show for a moment.
 pub type App {
   pub readonly place: Place,
@@ -121,4 +124,5 @@ fn App.fly(edit self, now: Duration) {
   glide = Glide.new(@image, move, now)
   if course is :go_home { @arrive(Place.home(), Image.blank(@grid())) } else { @make_move(move) }
   @glide = glide
+  if course is :dive(_) and @place.depth % levels_per_palette == 0 { @palette = @palette.next() }
 }

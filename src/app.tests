@@ -58,3 +58,11 @@ test "steering by hand takes over from the autopilot" {
   for _ in 0..30 { app.work(next_second()) }
   expect app.place == place and app.next_work() is none
 }
+
+test "the autopilot changes the colors every 40 levels" {
+  var app = flying_from(place_near("0.0", "1.0", 38))
+  app.fly_one_leg()
+  expect app.palette == :ocean
+  for _ in 0..2 { app.fly_one_leg() }
+  expect app.palette == :ember
+}
