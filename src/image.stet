@@ -73,14 +73,23 @@ pub fn Image.part_way(self, to: Image, move: Move, share: F64) -> Image {
   (right, down) = (F64(move.right), F64(move.down))
   @redrawn((x, y) => {
     (old_x, old_y) = (right * traveled + x / zoom, down * traveled + y / zoom)
-    earlier = @pixel_near(old_x, old_y)
-    later = to.pixel_near((old_x - right) * full_zoom, (old_y - down) * full_zoom)
-    if earlier is some(first) and later is some(last) {
-      Pixel { ..last, color: first.color.toward(last.color, share * share) }
-    } else {
-      earlier else later else blank_pixel
+    (new_x, new_y) = ((old_x - right) * full_zoom, (old_y - down) * full_zoom)
+    later = to.pixel_near(new_x, new_y) else return @pixel_near(old_x, old_y) else blank_pixel
+    earlier = @pixel_near(old_x, old_y) else return later
+
+    // Each image fades toward its edges, or the smaller would show as a box.
+    old_weight = (1.0 - share) * @inwardness(old_x, old_y)
+    new_weight = share * to.inwardness(new_x, new_y)
+    Pixel {
+      ..later,
+      color: earlier.color.toward(later.color, new_weight / (old_weight + new_weight)),
     }
   })
+}
+
+// This is 1 at the center, and falls to just above 0 where `pixel_near` stops.
+fn Image.inwardness(self, across: F64, down: F64) -> F64 {
+  1.0 - max(across.abs() / (F64(@width) / 2.0 + 1.0), down.abs() / (F64(@height) / 2.0 + 1.0))
 }
 
 // The view's center is on a sample, and a pixel's middle is between two of those.
