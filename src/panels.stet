@@ -7,7 +7,11 @@ import ./bookmarks { Bookmark }
 import ./place { Place }
 import ./status
 
-pub type Panel = closed | help | coordinates | bookmarks(List<Bookmark>, selected: Size)
+pub type Panel =
+  | closed
+  | help
+  | coordinates(title: Text, digits: Text)
+  | bookmarks(List<Bookmark>, selected: Size)
 
 pub fn save_bookmark(edit app: App, file: Path) {
   bookmarks.add(file, Bookmark { saved: Clock.now(), place: app.place }) catch e {
@@ -33,12 +37,20 @@ pub fn open_bookmarks(edit app: App, file: Path) -> Panel {
   :bookmarks(saved.reversed(), 0)
 }
 
+// The digits are worked out just once, since there may be thousands, and so that they hold still
+// while the autopilot flies on.
+pub fn open_coordinates(place: Place) -> Panel {
+  places = status.useful_places(place)
+  digits = "{place.re.decimal(places)}\n{place.im.decimal(places)}i"
+  :coordinates("Center at {status.magnification(place)}", digits)
+}
+
 // Each dialog's function returns whether it stays open.
 pub fn show(edit panel: Panel, edit app: App) {
   stays_open = match edit panel {
     :closed => true
     :help => help()
-    :coordinates => coordinates(app.place)
+    :coordinates(title, digits) => coordinates(title, digits)
     :bookmarks(saved, selected) => bookmark_list(saved, edit selected, edit app)
   }
 
@@ -71,11 +83,10 @@ fn help() -> Bool {
   stays_open
 }
 
-fn coordinates(place: Place) -> Bool {
+fn coordinates(title: Str, digits: Str) -> Bool {
   var stays_open = true
-  ui.dialog("coordinates", "Center at {status.magnification(place)}", width: :fixed(66), () => {
-    ui.text(place.re.decimal(status.useful_places(place)))
-    ui.text("{place.im.decimal(status.useful_places(place))}i")
+  ui.dialog("coordinates", title, width: :fixed(66), () => {
+    ui.text(digits)
     ui.label("Esc close", style: Style { dim: true })
     if is_dismissed() | ui.is_pressed(:char('c')) { stays_open = false }
   })
@@ -85,7 +96,7 @@ fn coordinates(place: Place) -> Bool {
 
 fn bookmark_list(saved: [Bookmark], edit selected: Size, edit app: App) -> Bool {
   var stays_open = true
-  ui.dialog("bookmarks", "Bookmarks", width: :fixed(66), () => {
+  ui.dialog("bookmarks", "Bookmarks", width: :fixed(70), () => {
     rows: ui.Length = :fixed(min(saved.size, 12))
     selected =
       ui.list("saved", saved.size, selected, height: rows, n => ui.label(describe(saved[n])))

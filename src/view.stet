@@ -31,7 +31,7 @@ pub fn show(edit app: App, edit panel: Panel, bookmark_file: Path) {
   if ui.is_pressed(:escape) { app.stop_autopilot() }
   if ui.is_pressed(:char('b')) { panels.save_bookmark(edit app, bookmark_file) }
   if ui.is_pressed(:char('o')) { panel = panels.open_bookmarks(edit app, bookmark_file) }
-  if ui.is_pressed(:char('c')) { panel = :coordinates }
+  if ui.is_pressed(:char('c')) { panel = panels.open_coordinates(app.place) }
   if ui.is_pressed(:char('?')) { panel = :help }
   if ui.is_pressed(:char('p')) { app.next_palette() }
   if ui.is_pressed(:char('q')) { ui.quit() }

@@ -111,7 +111,7 @@ test "a later run goes back to exactly the bookmarked place, on another terminal
 
   var second = Rig.new((101, 37))
   listing = second.press("o")
-  expect listing.contains("×2 ") and listing.contains("×1.1e338")
+  expect listing.contains("×2 ") and listing.contains("×1.1e338") and listing.contains("…i")
   expect not second.press("\x1b[B\r").contains("Bookmarks") and second.app.place == deep
 }
 
