@@ -55,7 +55,7 @@ fn App.arrive(edit self, take place: Place, take image: Image) {
 fn App.make_move(edit self, move: Move) {
   place = move.destination(@place, @grid()) else {
     @notice = "There's nothing more out there."
-    return
+    return @stop_autopilot()
   }
 
   @arrive(place, @image.after(move))

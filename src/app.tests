@@ -66,3 +66,9 @@ test "the autopilot changes the colors every 40 levels" {
   for _ in 0..2 { app.fly_one_leg() }
   expect app.palette == :ember
 }
+
+test "the autopilot stops if a screen one pixel wide leads it off the edge" {
+  var app = flying_from(Place.home(), size: (1, 50))
+  for _ in 0..30 { app.work(next_second()) }
+  expect not app.is_on_autopilot() and app.notice.contains("nothing more")
+}
