@@ -10,15 +10,47 @@ pub type Word = Int where 0 <= it < base
 // negative, so -0.25 is -1 + 0.75.
 pub data Fixed { whole: Int, fraction: List<Word> }
 
+// The exact value, in units of the last word's place.
+pub spec fn units(number: Fixed) -> Int {
+  number.whole * weight(number.fraction.size) + words_value(number.fraction)
+}
+
+// What a 1 is worth if this many words follow it.
+pub spec fn weight(words: Int) -> Int {
+  claim result >= 1
+
+  if words <= 0 { 1 } else { base * weight(words - 1) }
+}
+
+pub spec fn words_value(words: [Word]) -> Int {
+  if words.size == 0 { 0 } else { words[0] * weight(words.size - 1) + words_value(words[1..]) }
+}
+
+spec fn columns_value(columns: [i128]) -> Int {
+  if columns.size == 0 { return 0 }
+  columns[0] * weight(columns.size - 1) + columns_value(columns[1..])
+}
+
 pub fn Fixed.zero(words: Size) -> Fixed { Fixed { whole: 0, fraction: List.filled(words, 0) } }
+
+// `1 / 2^shift`, in units of the last of these words.
+pub spec fn unit_of(shift: Size, words: Size) -> Int {
+  claim result >= 1
+
+  at = (shift + word_bits - 1) / word_bits
+  (1 << (at * word_bits - shift)) * weight(words - at)
+}
 
 // Returns exactly `count / 2^shift`.
 pub fn Fixed.of_ratio(count: Int, shift: Size, words: Size) -> Fixed {
   require shift <= words * word_bits
+  claim result.fraction.size == words
+  claim units(result) == count * unit_of(shift, words)
 
   at = shift.ceil_div(word_bits)
   var columns = List.filled(words + 1, i128(0))
   columns[at] = i128(count) * (1 << (at * word_bits - shift))
+  proof one_column(columns, at)
   carry_columns(columns)
 }
 
@@ -26,9 +58,13 @@ pub fn Fixed.of_ratio(count: Int, shift: Size, words: Size) -> Fixed {
 // carrying to this function.
 fn carry_columns(columns: [i128]) -> Fixed {
   require columns.size > 0
+  claim result.fraction.size == columns.size - 1 and units(result) == columns_value(columns)
 
   var fraction = List<Word>.filled(columns.size - 1, 0), carry = i128(0)
   for at in reverse 0..fraction.size {
+    invariant words_value(fraction[at..]) + carry * weight(fraction.size - at)
+      == columns_value(columns[at + 1..])
+
     total = columns[at + 1] + carry
     carry = total >> word_bits
     fraction[at] = Int(total - carry * base)
@@ -52,8 +88,11 @@ pub fn Fixed.with_words(self, words: Size) -> Fixed {
 
 pub fn Fixed.plus(self, other: Fixed) -> Fixed {
   require other.words() == @words()
+  claim result.fraction.size == @fraction.size and units(result) == units(self) + units(other)
 
-  carry_columns(List.filled_by(@words() + 1, at => @column(at) + other.column(at)))
+  columns = List.filled_by(@words() + 1, at => @column(at) + other.column(at))
+  proof sums_add_up(columns[1..], @fraction, other.fraction)
+  carry_columns(columns)
 }
 
 pub fn Fixed.minus(self, other: Fixed) -> Fixed {
@@ -117,4 +156,22 @@ pub fn Fixed.decimal(self, places: Size) -> Text {
   }
 
   "{if is_negative { "-" } else { "+" }}{whole}.{digits.first_bytes(places)}"
+}
+
+proof fn sums_add_up(sums: [i128], left: [Word], right: [Word]) {
+  require left.size == sums.size, right.size == sums.size
+  require every at in 0..sums.size { sums[at] == left[at] + right[at] }
+  claim columns_value(sums) == words_value(left) + words_value(right)
+
+  if sums.size > 0 { sums_add_up(sums[1..], left[1..], right[1..]) }
+}
+
+// `at` may be negative, and then every column is 0.
+proof fn one_column(columns: [i128], at: Int) {
+  require at < columns.size, every other in 0..columns.size { other == at or columns[other] == 0 }
+  claim columns_value(columns)
+    == if at < 0 { 0 } else { columns[at] * weight(columns.size - 1 - at) }
+  decreases columns.size
+
+  if columns.size > 0 { one_column(columns[1..], at - 1) }
 }

@@ -1,4 +1,5 @@
 // The points that are sampled for a picture, and the arithmetic that can tell them apart.
+import ./fixed { units }
 import ./place { Offset, Place }
 
 // A cell shows two pixels, and a pixel is the average of a square of samples this wide.
@@ -55,4 +56,13 @@ pub proof fn floats_stay_apart(center: F64, steps: Int, spacing: FloatSpacing) {
 
   claim float_coordinate(center, steps + 1, spacing) - float_coordinate(center, steps, spacing)
     >= 0.99 * spacing
+}
+
+// In fixed point, at any depth and on any terminal, each sample is exactly to the left of the next
+// one in its row, and above the next one in its column.
+pub proof fn points_stay_apart(place: Place, grid: Grid, x: Int, y: Int) {
+  require 0 <= x < grid.width, 0 <= y < grid.height
+
+  claim units(place.point(grid.offset(x, y)).0) < units(place.point(grid.offset(x + 1, y)).0)
+  claim units(place.point(grid.offset(x, y)).1) > units(place.point(grid.offset(x, y + 1)).1)
 }

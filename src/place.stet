@@ -1,6 +1,6 @@
 // Where the viewer is: an exact center and a depth, whatever the terminal's size.
 import json { Json }
-import ./fixed { Fixed, word_bits }
+import ./fixed { Fixed, unit_of, units, word_bits }
 
 // Distances within a view are whole numbers of ticks, and this many bits of them make up
 // `1 / 2^depth`.
@@ -38,10 +38,17 @@ pub fn Place.home() -> Place {
 pub fn Place.tick_shift(self) -> Size { @depth + tick_bits }
 
 // How many words of fraction it takes to draw this place.
-pub fn Place.words_needed(self) -> Size { words_for(@depth) }
+pub fn Place.words_needed(self) -> Size {
+  claim result * word_bits >= @tick_shift() + 40
+
+  words_for(@depth)
+}
 
 // Returns the exact coordinates of the point at this offset from the center.
 pub fn Place.point(self, offset: Offset) -> (Fixed, Fixed) {
+  claim units(result.0) == units(@re) + offset.re * unit_of(@tick_shift(), @re.words())
+  claim units(result.1) == units(@im) + offset.im * unit_of(@tick_shift(), @im.words())
+
   (
     @re.plus(Fixed.of_ratio(offset.re, @tick_shift(), @re.words())),
     @im.plus(Fixed.of_ratio(offset.im, @tick_shift(), @im.words())),
