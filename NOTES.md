@@ -1,7 +1,13 @@
 # Notes
 
 ## Open questions
-None so far.
+- Does "switches to its own long fixed-point arithmetic" mean for every sample? Here the coordinates
+  and the center's orbit are in fixed point, and the samples follow their differences from that
+  orbit in floats. The picture is the same, and takes a moment instead of minutes.
+- Does "the most varied part" include the set's very shore? A dive that hugs it soon turns to noise
+  and stalls, so the slowest pixels add nothing to a part's variety.
+- Should a keypress that doesn't move the view also stop the drawing? Here it's handled at once, and
+  the drawing then carries on.
 
 ## Rules that must always hold
 1. A bookmark takes me back to exactly the same coordinates, however deep they are.
@@ -10,3 +16,20 @@ None so far.
 4. What I see is the Mandelbrot set, whichever arithmetic drew it.
 5. A key always interrupts the drawing, however slow the view is.
 6. The autopilot heads for the most varied part of the view, and backs out of a featureless one.
+
+## Other rules
+- The center stays within 3 of 0 on each axis, and zooming out stops at the first view.
+- Zooming out keeps the center's digits, so zooming in again returns to the same place.
+- A place covers at least the same region on any terminal, and a resize keeps the place.
+- The limit on iterations doubles while that uncovers more, up to 8,388,608. A point that hasn't
+  escaped by then is black, like the set. A deep view that reaches that limit takes about 300 MB.
+- Colors are fitted to each view, so a point's color changes as the view does.
+- Keys are read between slices of work, which take some tens of milliseconds. A slice includes at
+  least one whole fixed-point iteration, which takes tenths of a second by ×10³⁰⁰⁰⁰⁰.
+- A view is featureless if it shows no edge: it's all inside the set, or a smooth slope outside.
+- Each featureless view makes the autopilot's next retreat a level longer, until it gets past them.
+- The autopilot waits a few seconds for a sharp picture, and then goes by what can be seen.
+- Each run of the autopilot takes its own route, and moves to the next colors every 40 levels.
+- While the autopilot glides, the status line and a new bookmark have the view that it's gliding to.
+- Bookmarks are listed newest first, with their date in UTC. To remove one, edit the file.
+- A file that doesn't hold bookmarks, even an empty one, is reported and never overwritten.
