@@ -29,7 +29,7 @@
 - A view is featureless if it shows no edge: it's all inside the set, or a smooth slope outside.
 - Each featureless view makes the autopilot's next retreat a level longer, until it gets past them.
 - The autopilot waits a few seconds for a sharp picture, and then goes by what can be seen.
-- Each run of the autopilot takes its own route, and moves to the next colors every 40 levels.
+- The autopilot's route is partly drawn by lot. It moves to the next colors every 40 levels.
 - While the autopilot glides, the status line and a new bookmark have the view that it's gliding to.
 - Bookmarks are listed newest first, with their date in UTC. To remove one, edit the file.
 - A file that doesn't hold bookmarks, even an empty one, is reported and never overwritten.
