@@ -1,5 +1,6 @@
 import tasks
 import ./helpers { finished, place_near }
+import ./palette { black }
 import ./survey { survey }
 
 fn flying_from(place: Place, seed: u64 = 1, size: (Cells, Cells) = (24, 8)) -> App {
@@ -15,9 +16,9 @@ fn next_second() -> Duration {
   Clock.now() - Moment.epoch()
 }
 
-fn App.fly_one_leg(edit self) {
+fn App.fly_one_leg(edit self, fuel: Fuel = slice_fuel) {
   start = @place
-  while @place == start { @work(next_second()) }
+  while @place == start { @work(next_second(), fuel) }
 }
 
 fn App.shows_a_feature(self) -> Bool {
@@ -49,6 +50,68 @@ test "the autopilot doesn't wait for ever on a view that stays black" {
   expect app.place.depth == 100 and not app.drawing.is_done
   app.work(0s, fuel: 2000)
   expect app.place.depth == 99
+}
+
+// The pictures on terminals of 80 by 24 and 160 by 50, which keep two rows for the status.
+const usual_size: (Cells, Cells) = (80, 22)
+const large_size: (Cells, Cells) = (160, 48)
+
+fn App.black_percent(self) -> Int {
+  var image = Image.blank(@grid())
+  image.develop(finished(@place, @grid()).picture, @palette)
+  colors =
+    List.filled_by(image.width * image.height, n => image.at(n % image.width, n / image.width))
+  100 * colors.count(color => color == black) / colors.size
+}
+
+// Small slices shorten the wait for each slow view. test/run.stet waits in full.
+fn App.expect_retreat_to_the_top(edit self, moves: Size) {
+  for _ in 0..moves {
+    before = @place.depth
+    if before <= 2 { break }
+    @fly_one_leg(fuel: 5000)
+    expect @place.depth < before
+  }
+
+  expect @place.depth <= 2
+}
+
+test "the autopilot leaves the stripe below the first view, and finds something to see" {
+  set_time_limit(120s)
+  var app = flying_from(Place.home().at_depth(20), seed: each(1, 2), size: usual_size)
+  app.fly_one_leg(fuel: 5000)
+  expect app.place.depth == 19
+  app.expect_retreat_to_the_top(moves: 7)
+
+  for _ in 0..20 { app.fly_one_leg() }
+  expect app.place.depth >= 10 and app.black_percent() < 50
+}
+
+test "the autopilot backs all the way out from far down that stripe" {
+  set_time_limit(120s)
+  var app = flying_from(Place.home().at_depth(30), size: each(usual_size, large_size))
+  app.expect_retreat_to_the_top(moves: 8)
+}
+
+test "the autopilot backs out of a sharp view that's nearly black, but not one that's half black" {
+  (depth, next_depth) = each((3, 2), (1, 2))
+  var app = flying_from(Place.home().at_depth(depth), size: usual_size)
+  while not app.drawing.is_done { app.work(0s) }
+  app.fly_one_leg()
+  expect app.place.depth == next_depth
+}
+
+test "the autopilot backs out of a black view with a wedge of color" {
+  set_time_limit(120s)
+  var app = flying_from(place_near("-1.75", "0.0", 14), size: usual_size)
+  app.fly_one_leg()
+  expect app.place.depth == 13
+}
+
+test "the autopilot dives toward a thin filament on a dark color" {
+  var app = flying_from(place_near("0.0", "1.0", 40), size: usual_size)
+  app.fly_one_leg()
+  expect app.place.depth == 41
 }
 
 test "steering by hand takes over from the autopilot" {

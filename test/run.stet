@@ -8,18 +8,18 @@ import extra/tui
 // `screen` is a terminal emulator, which plays the program's output.
 type Run { child: exec.Child, screen: tui.Pane }
 
-fn Run.start() -> Run {
+fn Run.start(columns: u16 = 160, rows: u16 = 50) -> Run {
   program = settings.program("PROGRAM") else panic("PROGRAM isn't set")
   options = exec.Start {
     input: :terminal,
     output: :terminal,
-    rows: 50,
-    columns: 160,
+    rows,
+    columns,
     input_permit: exec.any_input(),
   }
 
   :started(child) = exec.start(program, options) else panic("it didn't start")
-  var run = Run { child, screen: tui.Pane.new(160, 50, 0) }
+  var run = Run { child, screen: tui.Pane.new(columns, rows, 0) }
   run.press("", "sharp  ×1 ")
   run
 }
@@ -93,8 +93,20 @@ fn key_interrupts_the_cusp(depth: Size, magnification: Str) {
   run.quit()
 }
 
+// Straight down from the first view, all is black but a thin stripe.
+fn autopilot_leaves_the_stripe() {
+  var run = Run.start(80, 24)
+  run.press("{"+".repeat(20)}a", "pilot  ×1.0e6 ")
+  for magnification in ["524,288", "131,072", "16,384", "1,024", "32", "1", "2"] {
+    run.press("", "pilot  ×{magnification} ", patience: 1m)
+  }
+
+  run.quit()
+}
+
 fn main() {
   bookmark_survives_a_restart()
   key_interrupts_the_cusp(30, "×1.0e9")
   key_interrupts_the_cusp(100_000, "×9.9e30102")
+  autopilot_leaves_the_stripe()
 }
