@@ -102,6 +102,9 @@ pub fn App.next_work(self) -> Duration? {
 
 // Does one short slice of work.
 pub fn App.work(edit self, now: Duration, fuel: Fuel = slice_fuel) {
+  // The viewer is never taken deeper from a picture that's mostly black.
+  claim if (old @drawing).picture.is_mostly_black() { @place.depth <= (old @place).depth }
+
   if @glide is some(last) and last.is_over(now) { @glide = none }
   if @glide is none and has_seen_enough(@drawing, @place.depth) { @fly(now) }
   if not @drawing.is_done {

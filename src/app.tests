@@ -1,6 +1,5 @@
 import tasks
-import ./helpers { finished, place_near }
-import ./palette { black }
+import ./helpers { black_percent, finished, place_near }
 import ./survey { survey }
 
 fn flying_from(place: Place, seed: u64 = 1, size: (Cells, Cells) = (24, 8)) -> App {
@@ -56,14 +55,6 @@ test "the autopilot doesn't wait for ever on a view that stays black" {
 const usual_size: (Cells, Cells) = (80, 22)
 const large_size: (Cells, Cells) = (160, 48)
 
-fn App.black_percent(self) -> Int {
-  var image = Image.blank(@grid())
-  image.develop(finished(@place, @grid()).picture, @palette)
-  colors =
-    List.filled_by(image.width * image.height, n => image.at(n % image.width, n / image.width))
-  100 * colors.count(color => color == black) / colors.size
-}
-
 // Small slices shorten the wait for each slow view. test/run.stet waits in full.
 fn App.expect_retreat_to_the_top(edit self, moves: Size) {
   for _ in 0..moves {
@@ -84,7 +75,7 @@ test "the autopilot leaves the stripe below the first view, and finds something 
   app.expect_retreat_to_the_top(moves: 7)
 
   for _ in 0..20 { app.fly_one_leg() }
-  expect app.place.depth >= 10 and app.black_percent() < 50
+  expect app.place.depth >= 10 and black_percent(finished(app.place, app.grid())) < 50
 }
 
 test "the autopilot backs all the way out from far down that stripe" {

@@ -1,6 +1,8 @@
 import big { Integer }
 import ./drawing { Drawing }
 import ./grid { Grid }
+import ./image { Image }
+import ./palette { black }
 import ./place { Offset, Place }
 
 // Returns `decimal * 2^bits`, rounded down.
@@ -58,4 +60,13 @@ pub fn finished(place: Place, grid: Grid) -> Drawing {
   var drawing = Drawing.new(place, grid)
   while not drawing.is_done { drawing.advance() }
   drawing
+}
+
+// Goes by the pixels that the screen would show, and rounds down.
+pub fn black_percent(drawing: Drawing) -> Int {
+  var image = Image.blank(drawing.picture.grid)
+  image.develop(drawing.picture, :ocean)
+  colors =
+    List.filled_by(image.width * image.height, n => image.at(n % image.width, n / image.width))
+  100 * colors.count(color => color == black) / colors.size
 }

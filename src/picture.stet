@@ -42,3 +42,16 @@ pub fn Picture.pixel_samples(self, x: Int, y: Int) -> [Sample; 4] {
     @best_at(left + 1, top + 1),
   ]
 }
+
+// Whether at least four fifths of it is inside the set, or hasn't been seen to escape. A coarse
+// block counts for all the samples that it stands in for, as it does on the screen.
+pub fn Picture.is_mostly_black(self) -> Bool {
+  var black = 0
+  for y in 0..@grid.height {
+    for x in 0..@grid.width {
+      if @best_at(x, y) is :inside | :unknown { black += 1 }
+    }
+  }
+
+  5 * black >= 4 * @grid.size()
+}

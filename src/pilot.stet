@@ -42,6 +42,8 @@ pub fn Pilot.new(seed: u64) -> Pilot {
   Pilot { rng, daring }
 }
 
+fn Pilot.allowance(self, depth: Size) -> Size { @daring * (depth + 2) }
+
 // It waits for the sharp picture, but some take hours. After a few seconds' work, or more where the
 // numbers are very long, it goes by what can be seen.
 pub fn has_seen_enough(drawing: Drawing, depth: Size) -> Bool {
@@ -49,7 +51,17 @@ pub fn has_seen_enough(drawing: Drawing, depth: Size) -> Bool {
 }
 
 pub fn Pilot.decide(edit self, drawing: Drawing, depth: Size) -> Course {
-  course = choose(survey(drawing.picture, allowance: @daring * (depth + 2)), depth, @setbacks)
+  // It dives exactly when the picture has a varied part and isn't mostly black.
+  claim (result is :dive(_))
+    == (not drawing.picture.is_mostly_black()
+      and survey(drawing.picture, (old self).allowance(depth)).any(part => part.variety > 0))
+
+  // Otherwise it backs out by a level for each setback, counting this one, or as far as it can.
+  claim if result is not :dive(_) { @setbacks == old @setbacks + 1 }
+  claim if result is :back_out(levels) { levels == min(@setbacks, depth) and levels >= 1 }
+  claim if result is :go_home { depth == 0 }
+
+  course = choose(survey(drawing.picture, @allowance(depth)), depth, @setbacks)
   if course is not :dive(_) {
     @setbacks += 1
     @dead_end = max(@dead_end, depth)

@@ -1,4 +1,4 @@
-import ./helpers { finished, place_near }
+import ./helpers { black_percent, finished, place_near }
 import ./place { Place }
 
 test "each featureless view in a row makes the retreat longer" {
@@ -22,4 +22,28 @@ test "a dive keeps the chosen part in view" (columns: u8, rows: u8) {
     expect (part.right - move.right).abs() <= grid.width / 8 + 1
     expect (part.down - move.down).abs() <= grid.height / 8 + 1
   }
+}
+
+// Where the set has a neck, a cusp or a broad shore, so that views run from colorful to black.
+const shores: List<(Text, Text)> = [
+  ("-0.75", "0.0"),
+  ("0.25", "0.0"),
+  ("-1.25", "0.0"),
+  ("-1.75", "0.0"),
+  ("-0.125", "0.6495"),
+]
+
+test "it never dives from a screen that's four fifths black" (
+  shore: u8,
+  levels: u8,
+  x: u8,
+  y: u8,
+  seed: u64,
+) {
+  (grid, depth) = (Grid.new(16, 5), Int(levels % 10))
+  (re, im) = shores[shore % shores.size]
+  place = place_near(re, im, depth).moved(grid.offset(x % grid.width, y % grid.height))
+  drawing = finished(place else panic("it's in reach"), grid)
+  var pilot = Pilot.new(seed)
+  if pilot.decide(drawing, depth) is :dive(_) { expect black_percent(drawing) < 80 }
 }
