@@ -15,7 +15,9 @@
 3. Neighboring cells never collapse onto the same number: the precision goes up first.
 4. What I see is the Mandelbrot set, whichever arithmetic drew it.
 5. A key always interrupts the drawing, however slow the view is.
-6. The autopilot heads for the most varied part of the view, and backs out of a featureless one.
+6. The autopilot heads for the most varied part of the view, and backs out of every featureless one.
+   It dives again once there's something to see.
+7. The autopilot never dives from a view that's at least four fifths black.
 
 ## Other rules
 - The center stays within 3 of 0 on each axis, and zooming out stops at the first view.
@@ -26,7 +28,8 @@
 - Colors are fitted to each view, so a point's color changes as the view does.
 - Keys are read between slices of work, which take some tens of milliseconds. A slice includes at
   least one whole fixed-point iteration, which takes tenths of a second by ×10³⁰⁰⁰⁰⁰.
-- A view is featureless if it shows no edge: it's all inside the set, or a smooth slope outside.
+- In a picture that isn't sharp yet, a coarse block is all black or all colored, as it's drawn. What's
+  left on the screen from the last view doesn't count toward the four fifths.
 - Each featureless view makes the autopilot's next retreat a level longer, until it gets past them.
 - The autopilot waits a few seconds for a sharp picture, and then goes by what can be seen.
 - The autopilot's route is partly drawn by lot. It moves to the next colors every 40 levels.

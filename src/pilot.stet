@@ -61,7 +61,10 @@ pub fn Pilot.decide(edit self, drawing: Drawing, depth: Size) -> Course {
   claim if result is :back_out(levels) { levels == min(@setbacks, depth) and levels >= 1 }
   claim if result is :go_home { depth == 0 }
 
-  course = choose(survey(drawing.picture, @allowance(depth)), depth, @setbacks)
+  // A sliver of color has edges too, but following it would keep the screen black.
+  picture = drawing.picture
+  parts = if picture.is_mostly_black() { [] } else { survey(picture, @allowance(depth)) }
+  course = choose(parts, depth, @setbacks)
   if course is not :dive(_) {
     @setbacks += 1
     @dead_end = max(@dead_end, depth)

@@ -42,8 +42,11 @@ test "it never dives from a screen that's four fifths black" (
 ) {
   (grid, depth) = (Grid.new(16, 5), Int(levels % 10))
   (re, im) = shores[shore % shores.size]
-  place = place_near(re, im, depth).moved(grid.offset(x % grid.width, y % grid.height))
-  drawing = finished(place else panic("it's in reach"), grid)
+  start = place_near(re, im, depth)
+
+  // A move that's out of reach is refused, and leaves the viewer at the start.
+  place = start.moved(grid.offset(x % grid.width, y % grid.height)) else start
+  drawing = finished(place, grid)
   var pilot = Pilot.new(seed)
   if pilot.decide(drawing, depth) is :dive(_) { expect black_percent(drawing) < 80 }
 }
