@@ -1,14 +1,5 @@
 # Notes
 
-## Open questions
-- Does "switches to its own long fixed-point arithmetic" mean for every sample? Here the coordinates
-  and the center's orbit are in fixed point, and the samples follow their differences from that
-  orbit in floats. The picture is the same, and takes a moment instead of minutes.
-- Does "the most varied part" include the set's very shore? A dive that hugs it soon turns to noise
-  and stalls, so the slowest pixels add nothing to a part's variety.
-- Should a keypress that doesn't move the view also stop the drawing? Here it's handled at once, and
-  the drawing then carries on.
-
 ## Rules that must always hold
 1. A bookmark takes me back to exactly the same coordinates, however deep they are.
 2. Saving a bookmark never loses one that I already had.
@@ -28,6 +19,9 @@
 - Colors are fitted to each view, so a point's color changes as the view does.
 - Keys are read between slices of work, which take some tens of milliseconds. A slice includes at
   least one whole fixed-point iteration, which takes tenths of a second by ×10³⁰⁰⁰⁰⁰.
+- A key that doesn't move the view is handled at once, and the drawing then carries on.
+- The slowest pixels add nothing to a part's variety, since a dive that hugs the set's very shore
+  soon turns to noise and stalls.
 - In a picture that isn't sharp yet, a coarse block is all black or all colored, as it's drawn. What's
   left on the screen from the last view doesn't count toward the four fifths.
 - Each featureless view makes the autopilot's next retreat a level longer, until it gets past them.
