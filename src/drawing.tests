@@ -58,8 +58,55 @@ test "the limit rises until a slow view shows something" {
   expect drawing.limit == 32_768 and drawing.picture.at(0, 0) is :escaped(_)
 }
 
+test "the limit rises as far as 8,388,608, and no further" {
+  set_time_limit(120s)
+
+  // The center takes about 7,850,000 iterations, and its neighbors to the left and right are
+  // inside.
+  drawing = finished(place_near("-0.75", "0.0000004", 30), Grid.new(1, 1))
+  expect drawing.limit == 8_388_608 and drawing.picture.at(1, 2) is :escaped(_)
+}
+
 test "a view that's all inside is finished at the first limit" {
   expect finished(place_near("-0.1", "0.0", 6), Grid.new(20, 6)).limit == first_limit
+}
+
+// The other tests take the drawing's word for how long to wait. This limit owes nothing to it, and
+// is at least eight times what any of these views settles on.
+const patient_limit = 1 << 18
+
+// Returns how many samples are black, although they escape.
+fn wrongly_black(place: Place, grid: Grid, escapes: fn((Fixed, Fixed)) -> Bool) -> Size {
+  picture = finished(place, grid).picture
+  var wrong = 0
+  for y in 0..grid.height {
+    for x in 0..grid.width {
+      if picture.at(x, y) is not :escaped(_) and escapes(place.point(grid.offset(x, y))) {
+        wrong += 1
+      }
+    }
+  }
+
+  wrong
+}
+
+test "less than a hundredth of a view is left black that should be colored" {
+  set_time_limit(120s)
+  (re, im, depth) = each(
+    ("-0.75", "0.0", 0),
+    ("-0.75", "0.05", 6),
+    ("0.2501", "0.0", 9),
+    ("-1.7499999", "0.0", 6),
+    ("-1.401155189092", "0.0", 12),
+    ("-0.743643887037158", "0.131825904205311", 18),
+    ("0.360240443437614", "-0.641313061064803", 12),
+  )
+  grid = Grid.new(14, 4)
+  wrong = wrongly_black(place_near(re, im, depth), grid, c => {
+    plain_escape_time(c.0.to_float(), c.1.to_float(), patient_limit) is not none
+  })
+
+  expect wrong * 100 < grid.size()
 }
 
 fn as_integer(number: Fixed) -> Integer {
@@ -117,6 +164,13 @@ test "a deep copy of the set is drawn, whether the center is inside it or not" {
   grid = Grid.new(6, 2)
   place = deep_copy(98).moved(grid.offset(each(2, 6, 9), each(1, 4))) else panic("it's in reach")
   expect 0 < check_every_sample(place, grid) < grid.size()
+}
+
+test "less than a hundredth of a deep view is left black that should be colored" {
+  set_time_limit(120s)
+  (place, grid) = (deep_copy(each(96, 98)), Grid.new(14, 4))
+  wrong = wrongly_black(place, grid, c => exact_escape_time(c, 1 << 16) is not none)
+  expect wrong * 100 < grid.size()
 }
 
 test "the picture is right beyond the range of an F64" {
