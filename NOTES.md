@@ -14,8 +14,10 @@
 - The center stays within 3 of 0 on each axis, and zooming out stops at the first view.
 - Zooming out keeps the center's digits, so zooming in again returns to the same place.
 - A place covers at least the same region on any terminal, and a resize keeps the place.
-- The limit on iterations doubles while that uncovers more, up to 8,388,608. A point that hasn't
-  escaped by then is black, like the set. A deep view that reaches that limit takes about 300 MB.
+- The limit on iterations doubles, up to 8,388,608, while over 1 sample in 500 is undecided and the
+  last doubling uncovered over 1 in 500, or at least half of all that has escaped, or nothing has
+  escaped. A point that hasn't escaped by then is black, like the set. A deep view that reaches the
+  highest limit takes about 300 MB.
 - Colors are fitted to each view, so a point's color changes as the view does.
 - Keys are read between slices of work, which take some tens of milliseconds. A slice includes at
   least one whole fixed-point iteration, which takes tenths of a second by ×10³⁰⁰⁰⁰⁰.

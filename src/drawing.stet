@@ -147,10 +147,11 @@ fn Drawing.finish_pass(edit self) {
 }
 
 // More iterations are worth it if a noticeable share of the samples is undecided, and either the
-// last doubling let a fair number escape, or none has escaped yet, as happens deep down.
+// last doubling let a fair number escape, or the escapes have hardly begun, as happens deep down.
+// That's so if there are none, and also if at least half of them are late, however few they are.
 fn Drawing.needs_higher_limit(self) -> Bool {
   undecided = @lanes.sum(lane => lane.undecided.size)
   @limit < max_limit
     and undecided * 500 > @pass.size
-    and (@escapes == 0 or @late_escapes * 500 > @pass.size)
+    and (@late_escapes * 500 > @pass.size or @late_escapes * 2 >= @escapes)
 }

@@ -58,6 +58,17 @@ test "the limit rises until a slow view shows something" {
   expect drawing.limit == 32_768 and drawing.picture.at(0, 0) is :escaped(_)
 }
 
+test "the limit rises if only a corner of a large view has escaped" {
+  set_time_limit(120s)
+
+  // The top left corner escapes at iteration 256, which is the first limit, and the rest at 257.
+  grid = Grid.new(240, 70)
+  corner = place_near("-0.75", "0.0124182702506652", 25)
+  place = corner.moved(grid.offset(grid.width, grid.height)) else panic("it's in reach")
+  picture = finished(place, grid).picture
+  expect picture.at(0, 0) is :escaped(_) and picture.at(240, 140) is :escaped(_)
+}
+
 test "the limit rises as far as 8,388,608, and no further" {
   set_time_limit(120s)
 
