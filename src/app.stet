@@ -25,6 +25,8 @@ pub type App {
   pilot: Pilot? = none,
   glide: Glide? = none,
 }
+  // Whatever the viewer has done, what's being drawn is the place that they're at.
+  claim @drawing.place() == @place
 
 // It has one cell until `fit` is called.
 pub fn App.new() -> App {
@@ -36,6 +38,8 @@ pub fn App.grid(self) -> Grid { @drawing.picture.grid }
 
 // Starts the picture again if this isn't its size already.
 pub fn App.fit(edit self, columns: Cells, rows: Cells) {
+  claim @place == old @place and @grid() == Grid.new(columns, rows)
+
   grid = Grid.new(columns, rows)
   if grid == @grid() { return }
 
@@ -62,7 +66,7 @@ fn App.make_move(edit self, move: Move) {
 }
 
 pub fn App.jump_to(edit self, place: Place) {
-  claim @place == place
+  claim @place == place and @grid() == (old self).grid()
 
   @stop_autopilot()
   @arrive(place, Image.blank(@grid()))

@@ -126,3 +126,44 @@ test "the autopilot stops if a screen one pixel wide leads it off the edge" {
   for _ in 0..30 { app.work(next_second()) }
   expect not app.is_on_autopilot() and app.notice.contains("nothing more")
 }
+
+type Small = Int where 1 <= it <= 6
+type Step = Int where -2 <= it <= 2
+
+type Action =
+  | pan(Step, Step)
+  | zoom(Step)
+  | jump(depth: u8)
+  | resize(Small, Small)
+  | recolor
+  | start_autopilot
+  | work(slices: Small)
+
+type Actions = List<Action> where it.size <= 12
+
+test "whatever came before, the screen ends up as a new drawing of the place" (actions: Actions) {
+  var app = App.new(), grid = Grid.new(5, 2)
+  app.fit(5, 2)
+  for action in actions {
+    match action {
+      :pan(right, down) => app.pan(right, down)
+      :zoom(levels) => app.steer(Move { levels })
+      :jump(depth) => app.jump_to(place_near("0.0", "1.0", depth))
+      :resize(columns, rows) => {
+        app.fit(columns, rows)
+        grid = Grid.new(columns, rows)
+      }
+      :recolor => app.next_palette()
+      :start_autopilot => app.start_autopilot(1)
+      :work(slices) => for _ in 0..2 * slices { app.work(next_second()) }
+    }
+  }
+
+  app.stop_autopilot()
+  while app.next_work() is not none { app.work(next_second()) }
+
+  picture = finished(app.place, grid).picture
+  var image = Image.blank(grid)
+  image.develop(picture, app.palette)
+  expect app.drawing.picture == picture and app.shown() == image
+}

@@ -81,8 +81,14 @@ pub type Drawing {
   escapes: Size = 0,
   late_escapes: Size = 0,
 }
+  claim @plane.grid == @picture.grid
+
+// The place that its samples are taken around.
+pub spec fn Drawing.place(self) -> Place { @plane.place }
 
 pub fn Drawing.new(place: Place, grid: Grid) -> Drawing {
+  claim result.place() == place and result.picture.grid == grid
+
   Drawing {
     picture: Picture.new(grid),
     plane: Plane.new(place, grid),
@@ -96,6 +102,8 @@ pub fn Drawing.stride(self) -> Size { @pass.stride }
 
 // Does one slice of the work.
 pub fn Drawing.advance(edit self, fuel: Fuel = slice_fuel) {
+  claim @place() == (old self).place() and @picture.grid == (old @picture).grid
+
   if @is_done { return }
 
   @slices += 1

@@ -9,18 +9,27 @@ import ./scaled { Scaled }
 type Center = float(re: F64, im: F64, spacing: FloatSpacing) | deep(Reference, tick_shift: Size)
 type Orbit = float(FloatOrbit) | deep(DeepOrbit)
 
-pub type Plane { grid: Grid, center: Center }
+// `place` is what it was made for, and the claim ties that to the numbers that samples start from.
+pub type Plane { pub readonly place: ProofOnly<Place>, pub readonly grid: Grid, center: Center }
+  claim match @center {
+    :float(re, im, spacing) => identical(@grid.arithmetic(@place), :float(spacing))
+      and identical(re, @place.re.to_float())
+      and identical(im, @place.im.to_float())
+    :deep(reference, tick_shift) => reference.is_of(@place) and tick_shift == @place.tick_shift()
+  }
 
 // A sample whose orbit is under way.
 pub type Probe { pub readonly x: Int, pub readonly y: Int, orbit: Orbit }
 
 pub fn Plane.new(place: Place, grid: Grid) -> Plane {
+  claim result.place == place and result.grid == grid
+
   center: Center = match grid.arithmetic(place) {
     :float(spacing) => :float(place.re.to_float(), place.im.to_float(), spacing)
     :fixed_point => :deep(Reference.new(place), place.tick_shift())
   }
 
-  Plane { grid, center }
+  Plane { place: proof_only(place), grid, center }
 }
 
 // Returns whether probes can be run up to this limit. Until they can, call `prepare`.
@@ -29,6 +38,8 @@ pub fn Plane.is_ready(self, limit: Size) -> Bool {
 }
 
 pub fn Plane.prepare(edit self, limit: Size, allowance: Fuel) {
+  claim @place == old @place and @grid == old @grid
+
   if edit @center is :deep(reference, _) { reference.extend(limit, allowance) }
 }
 

@@ -15,7 +15,15 @@ pub type Reference {
   has_escaped: Bool = false,
 }
 
+// Whether this is the orbit of that place's center, to as many words as its depth needs.
+pub spec fn Reference.is_of(self, place: Place) -> Bool {
+  @c.0 == place.re.with_words(place.words_needed())
+    and @c.1 == place.im.with_words(place.words_needed())
+}
+
 pub fn Reference.new(place: Place) -> Reference {
+  claim result.is_of(place)
+
   c = (place.re.with_words(place.words_needed()), place.im.with_words(place.words_needed()))
   Reference { points: [Scaled(0.0, 0.0), Scaled.of_fixed(c.0, c.1)], c, z: c }
 }
@@ -25,6 +33,8 @@ pub fn Reference.is_ready(self, limit: Size) -> Bool { @has_escaped or @points.s
 
 // Takes at least one step, unless it's ready.
 pub fn Reference.extend(edit self, limit: Size, allowance: Fuel) {
+  claim @c == old @c
+
   words = @c.0.words()
   step_fuel = 60 + 10 * words + words * words / 3
   for _ in 0..allowance.ceil_div(step_fuel) {
