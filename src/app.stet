@@ -6,7 +6,7 @@ import ./image { Image }
 import ./movement { Move }
 import ./orbit { Fuel }
 import ./palette { Palette }
-import ./pilot { Pilot, dive_toward, has_seen_enough }
+import ./pilot { Course, Pilot, dive_toward, has_seen_enough }
 import ./place { Place }
 
 // Keys are read in the gap between two slices of work.
@@ -104,10 +104,49 @@ pub fn App.next_work(self) -> Duration? {
   if @glide is not none or @is_on_autopilot() { frame_time } else { none }
 }
 
+// Whether the autopilot has arrived at this view, and has seen enough of it.
+spec fn App.is_due_to_fly(self, now: Duration) -> Bool {
+  @is_on_autopilot()
+    and (if @glide is some(last) { last.is_over(now) } else { true })
+    and has_seen_enough(@drawing, @place.depth)
+}
+
+// Whether the viewer is where this course leads. A dive that would leave the set too far behind
+// stops the autopilot instead, and nothing else does.
+spec fn App.has_followed(self, course: Course, from: Place, grid: Grid) -> Bool {
+  match course {
+    :dive(part) => if dive_toward(part, grid).destination(from, grid) is some(to) {
+      @is_on_autopilot() and @place == to and @place.depth == from.depth + 1
+    } else {
+      not @is_on_autopilot() and @place == from
+    }
+    :back_out(levels) => @is_on_autopilot()
+      and (@place.re, @place.im) == (from.re, from.im)
+      and @place.depth == from.depth - levels
+    :go_home => @is_on_autopilot() and @place == Place.home()
+  }
+}
+
 // Does one short slice of work.
 pub fn App.work(edit self, now: Duration, fuel: Fuel = slice_fuel) {
   // The viewer is never taken deeper from a picture that's mostly black.
   claim if (old @drawing).picture.is_mostly_black() { @place.depth <= (old @place).depth }
+
+  // Nor does the autopilot stay there. It goes up, or home if it's at the top.
+  claim if (old self).is_due_to_fly(now) and (old @drawing).picture.is_mostly_black() {
+    @place.depth < (old @place).depth or @place == Place.home()
+  }
+
+  // When it's due, it decides from this view, and makes that move. Nothing else moves the viewer.
+  claim if (old self).is_due_to_fly(now) {
+    any Pilot.decide(_, seen, depth) returned course {
+      identical(seen, old @drawing)
+        and depth == (old @place).depth
+        and @has_followed(course, old @place, (old self).grid())
+    }
+  } else {
+    @place == old @place and @is_on_autopilot() == (old self).is_on_autopilot()
+  }
 
   if @glide is some(last) and last.is_over(now) { @glide = none }
   if @glide is none and has_seen_enough(@drawing, @place.depth) { @fly(now) }

@@ -1,4 +1,5 @@
 // Fixed-point numbers with as many words of fraction as a view needs.
+part fixed_lemmas
 
 // A word fits an F64 and a JSON number exactly, and millions of products of words fit an i128.
 pub const word_bits = 52
@@ -81,8 +82,19 @@ pub fn Fixed.words(self) -> Size { @fraction.size }
 
 // Adding words keeps the value, and dropping them rounds it down.
 pub fn Fixed.with_words(self, words: Size) -> Fixed {
+  claim result.whole == @whole and result.fraction.size == words
+  claim if words == @words() { result == self }
+  claim if words >= @words() { units(result) == units(self) * weight(words - @words()) }
+
   var fraction = copy @fraction.first_items(words)
   fraction.grow_to(words, 0)
+  proof if words >= @words() {
+    split_words(fraction, @words())
+    zero_words(fraction[@words()..])
+    weights_multiply(@words(), words - @words())
+    prove fraction[..@words()] == @fraction
+  }
+
   Fixed { whole: @whole, fraction }
 }
 
@@ -156,22 +168,4 @@ pub fn Fixed.decimal(self, places: Size) -> Text {
   }
 
   "{if is_negative { "-" } else { "+" }}{whole}.{digits.first_bytes(places)}"
-}
-
-proof fn sums_add_up(sums: [i128], left: [Word], right: [Word]) {
-  require left.size == sums.size, right.size == sums.size
-  require every at in 0..sums.size { sums[at] == left[at] + right[at] }
-  claim columns_value(sums) == words_value(left) + words_value(right)
-
-  if sums.size > 0 { sums_add_up(sums[1..], left[1..], right[1..]) }
-}
-
-// `at` may be negative, and then every column is 0.
-proof fn one_column(columns: [i128], at: Int) {
-  require at < columns.size, every other in 0..columns.size { other == at or columns[other] == 0 }
-  claim columns_value(columns)
-    == if at < 0 { 0 } else { columns[at] * weight(columns.size - 1 - at) }
-  decreases columns.size
-
-  if columns.size > 0 { one_column(columns[1..], at - 1) }
 }

@@ -7,6 +7,17 @@ pub data Move { right: Int = 0, down: Int = 0, levels: Int = 0 }
 
 // Returns none if the move would go above the first view, or too far from the set.
 pub fn Move.destination(self, from: Place, grid: Grid) -> Place? {
+  spec x = grid.width / 2 + @right * samples_per_pixel
+  spec y = grid.height / 2 + @down * samples_per_pixel
+  spec new_depth = from.depth + @levels
+
+  // The new center is the point that's drawn at that pixel, which may be well off the screen.
+  claim if x.abs() <= 1 << 30 and y.abs() <= 1 << 30 and 0 <= new_depth <= 1 << 56 {
+    result == from.moved(grid.offset(x, y))?.at_depth(new_depth)
+  }
+
+  claim if new_depth < 0 { result is none }
+
   ticks = samples_per_pixel * grid.pitch
   depth = try Size.of(from.depth + @levels)
   center = try from.moved(Offset { re: @right * ticks, im: -@down * ticks })

@@ -24,8 +24,17 @@ pub fn choose(parts: [Part], depth: Size, setbacks: Size) -> Course {
   if depth == 0 { :go_home } else { :back_out(min(setbacks + 1, depth)) }
 }
 
+// The next view is half as wide, so it's on the screen if its center is within a quarter of that.
+spec fn is_as_near_as_can_be(center: Int, target: Int, pixels: Int) -> Bool {
+  4 * center.abs() <= pixels and (target - center).abs() == max(target.abs() - pixels / 4, 0)
+}
+
 // Zooms in as near to this part as it can without leaving what's on the screen.
 pub fn dive_toward(part: Part, grid: Grid) -> Move {
+  claim result.levels == 1
+  claim is_as_near_as_can_be(result.right, part.right, grid.width / samples_per_pixel)
+  claim is_as_near_as_can_be(result.down, part.down, grid.height / samples_per_pixel)
+
   (across, down) = (grid.width / samples_per_pixel / 4, grid.height / samples_per_pixel / 4)
   Move { right: part.right.clamp(-across, across), down: part.down.clamp(-down, down), levels: 1 }
 }
@@ -55,6 +64,14 @@ pub fn Pilot.decide(edit self, drawing: Drawing, depth: Size) -> Course {
   claim (result is :dive(_))
     == (not drawing.picture.is_mostly_black()
       and survey(drawing.picture, (old self).allowance(depth)).any(part => part.variety > 0))
+
+  // No part of the picture beats the one that it dives into.
+  claim if result is :dive(chosen) {
+    survey(drawing.picture, (old self).allowance(depth)).has(chosen)
+      and every part in survey(drawing.picture, (old self).allowance(depth)) {
+        part.variety <= chosen.variety
+      }
+  }
 
   // Otherwise it backs out by a level for each setback, counting this one, or as far as it can.
   claim if result is not :dive(_) { @setbacks == old @setbacks + 1 }

@@ -1,6 +1,6 @@
 // Where the viewer is: an exact center and a depth, whatever the terminal's size.
 import json { Json }
-import ./fixed { Fixed, unit_of, units, word_bits }
+import ./fixed { Fixed, unit_of, units, units_are_unique, weight, word_bits }
 
 // Distances within a view are whole numbers of ticks, and this many bits of them make up
 // `1 / 2^depth`.
@@ -57,11 +57,25 @@ pub fn Place.point(self, offset: Offset) -> (Fixed, Fixed) {
 
 // Returns none if that would leave the set too far behind.
 pub fn Place.moved(self, offset: Offset) -> Place? {
+  claim if result is some(to) { (to.re, to.im) == @point(offset) and to.depth == @depth }
+  claim if offset.re == 0 and offset.im == 0 { result == self }
+
   (re, im) = @point(offset)
+  proof if offset.re == 0 and offset.im == 0 {
+    units_are_unique(re, @re)
+    units_are_unique(im, @im)
+  }
+
   if is_in_reach(re) and is_in_reach(im) { Place { re, im, depth: @depth } } else { none }
 }
 
 pub fn Place.at_depth(self, depth: Size) -> Place {
+  // The center stays exactly where it is, and on the way out it keeps its very words.
+  claim result.depth == depth and result.re.words() >= @re.words()
+  claim units(result.re) == units(@re) * weight(result.re.words() - @re.words())
+  claim units(result.im) == units(@im) * weight(result.im.words() - @im.words())
+  claim if depth <= @depth { result.re == @re and result.im == @im }
+
   words = max(@re.words(), words_for(depth))
   Place { re: @re.with_words(words), im: @im.with_words(words), depth }
 }
