@@ -151,9 +151,13 @@ pub fn Fixed.to_float_parts(self) -> (F64, Int) {
   (F64(leading), exponent)
 }
 
+// This is for coordinates, so only the first two words count. They reach down to 5e-32.
 pub fn Fixed.to_float(self) -> F64 {
-  (mantissa, exponent) = @to_float_parts()
-  mantissa.ldexp(exponent)
+  claim if -3 <= @whole < 3 { result.abs() <= 3.001 }
+
+  // The first sum is exact within 2 of 0, so a small negative number keeps its digits.
+  words = @with_words(2).fraction
+  F64(@whole) + F64(words[0]) / F64(base) + F64(words[1]) / F64(base) / F64(base)
 }
 
 // Writes the number with its sign, cut off after this many decimal places.

@@ -53,6 +53,18 @@ test "a tiny number of either sign keeps its digits as a float" (count: i32, shi
   expect mantissa.ldexp(exponent + shift) == F64(count)
 }
 
+test "a coordinate of either sign keeps its digits as a float" (count: i32, shift: u8, extra: u8) {
+  places = Int(shift % 105)
+  expect Fixed.of_ratio(count, places, 2 + extra % 4).to_float() == F64(count).ldexp(-places)
+}
+
+test "a coordinate's float is off by its last digit at most" (whole: i8, fraction: List<Word>) {
+  number = Fixed { whole, fraction }
+  (mantissa, exponent) = number.to_float_parts()
+  nearest = mantissa.ldexp(exponent)
+  expect (number.to_float() - nearest).abs() <= nearest.abs() * F64.epsilon() + 5e-32
+}
+
 expect Fixed.of_ratio(-3, 2, 2).to_float() == -0.75
 expect Fixed.of_ratio(-3, 2, 2).decimal(4) == "-0.7500"
 expect Fixed.of_ratio(-2, 0, 1).decimal(1) == "-2.0"

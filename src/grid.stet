@@ -52,7 +52,7 @@ pub fn float_coordinate(center: F64, steps: Int, spacing: FloatSpacing) -> F64 {
 
 // Wherever floats are used, each sample's coordinate is well clear of its neighbor's.
 pub proof fn floats_stay_apart(center: F64, steps: Int, spacing: FloatSpacing) {
-  require center.abs() <= 3.0, steps.abs() <= 1 << 18
+  require center.abs() <= 3.001, steps.abs() <= 1 << 18
 
   claim float_coordinate(center, steps + 1, spacing) - float_coordinate(center, steps, spacing)
     >= 0.99 * spacing

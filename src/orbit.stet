@@ -21,7 +21,7 @@ pub fn escaped_after(iterations: Size, norm: F64) -> Outcome {
 }
 
 // `stretch` is the square of the factor by which the orbit has spread its neighborhood.
-pub type FloatOrbit { c: (F64, F64), z: (F64, F64), iterations: Size, stretch: F64 }
+pub type FloatOrbit { pub readonly c: (F64, F64), z: (F64, F64), iterations: Size, stretch: F64 }
 
 pub fn FloatOrbit.new(c: (F64, F64)) -> FloatOrbit {
   FloatOrbit { c, z: c, iterations: 1, stretch: 1.0 }

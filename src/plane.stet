@@ -1,6 +1,6 @@
 // Starts and runs the orbits of a view's samples, in the arithmetic that its depth calls for.
 import ./deep_orbit { DeepOrbit }
-import ./grid { FloatSpacing, Grid, float_coordinate }
+import ./grid { FloatSpacing, Grid, float_coordinate, floats_stay_apart }
 import ./orbit { FloatOrbit, Fuel, Outcome }
 import ./place { Place }
 import ./reference { Reference }
@@ -15,6 +15,8 @@ pub type Plane { pub readonly place: ProofOnly<Place>, pub readonly grid: Grid, 
     :float(re, im, spacing) => identical(@grid.arithmetic(@place), :float(spacing))
       and identical(re, @place.re.to_float())
       and identical(im, @place.im.to_float())
+      and re.abs() <= 3.001
+      and im.abs() <= 3.001
     :deep(reference, tick_shift) => reference.is_of(@place) and tick_shift == @place.tick_shift()
   }
 
@@ -65,5 +67,23 @@ pub fn Plane.run(self, edit probe: Probe, limit: Size, edit fuel: Fuel) -> Outco
       :deep(reference, _) = @center else panic("the probe came from another plane")
       orbit.run(reference, limit, edit fuel)
     }
+  }
+}
+
+// In floats, the point that each orbit really starts from is well clear of its neighbors'.
+pub proof fn float_probes_stay_apart(plane: Plane, x: Int, y: Int) {
+  require 0 <= x < plane.grid.width, 0 <= y < plane.grid.height
+
+  claim if plane.center is :float(_, _, spacing) {
+    plane.probe(x, y).orbit is :float(here)
+      and plane.probe(x + 1, y).orbit is :float(right)
+      and plane.probe(x, y + 1).orbit is :float(below)
+      and right.c.0 - here.c.0 >= 0.99 * spacing
+      and here.c.1 - below.c.1 >= 0.99 * spacing
+  }
+
+  if plane.center is :float(re, im, spacing) {
+    floats_stay_apart(re, x - plane.grid.width / 2, spacing)
+    floats_stay_apart(im, plane.grid.height / 2 - y - 1, spacing)
   }
 }
