@@ -13,6 +13,8 @@
 ## Other rules
 - The center stays within 3 of 0 on each axis, and zooming out stops at the first view.
 - Zooming out keeps the center's digits, so zooming in again returns to the same place.
+- A sample stands for its point only to the digits in use. So after zooming far out from a small copy
+  of the set, the one sample that's right on it may be colored.
 - A place covers at least the same region on any terminal, and a resize keeps the place.
 - The limit on iterations doubles, up to 8,388,608, while over 1 sample in 500 is undecided and the
   last doubling uncovered over 1 in 500, or at least half of all that has escaped, or nothing has

@@ -189,6 +189,15 @@ test "the picture is right beyond the range of an F64" {
   _ = check_every_sample(deeper_copy(each(290, 700, 1060)), grid)
 }
 
+test "the picture is right after zooming out, when the center has words to spare" {
+  // Depths 248 and 300 need every bit of their last word.
+  (place, grid) = (deeper_copy(1123).at_depth(each(248, 249, 300, 301)), Grid.new(3, 1))
+
+  // As above, the copy is narrower than the last digit that's used, so it goes between two samples.
+  beside = place.moved(Offset { re: grid.pitch / 3, im: 0 }) else panic("it's in reach")
+  _ = check_every_sample(beside, grid)
+}
+
 test "a copy of the set beyond the range of an F64 is drawn" {
   grid = Grid.new(3, 1)
   expect 0 < check_every_sample(deeper_copy(1123), grid) < grid.size()

@@ -85,9 +85,19 @@ pub fn Fixed.with_words(self, words: Size) -> Fixed {
   claim result.whole == @whole and result.fraction.size == words
   claim if words == @words() { result == self }
   claim if words >= @words() { units(result) == units(self) * weight(words - @words()) }
+  claim if words <= @words() {
+    0 <= units(self) - units(result) * weight(@words() - words) < weight(@words() - words)
+  }
 
   var fraction = copy @fraction.first_items(words)
   fraction.grow_to(words, 0)
+  proof if words <= @words() {
+    split_words(@fraction, words)
+    words_in_range(@fraction[words..])
+    weights_multiply(words, @words() - words)
+    prove fraction == @fraction[..words]
+  }
+
   proof if words >= @words() {
     split_words(fraction, @words())
     zero_words(fraction[@words()..])

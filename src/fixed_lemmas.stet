@@ -92,3 +92,14 @@ proof fn one_column(columns: [i128], at: Int) {
 
   if columns.size > 0 { one_column(columns[1..], at - 1) }
 }
+
+// If the first `kept` words have 40 bits to spare below `1 / 2^shift`, the rest are worth that much
+// less than it.
+pub proof fn spare_words(shift: Size, kept: Size, words: Size) {
+  require shift + 40 <= kept * word_bits, kept <= words
+  claim weight(words - kept) * (1 << 40) <= unit_of(shift, words)
+
+  at = (shift + word_bits - 1) / word_bits
+  weights_multiply(kept - at, words - kept)
+  prove (1 << (at * word_bits - shift)) * weight(kept - at) >= 1 << 40 by { cases kept == at }
+}

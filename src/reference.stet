@@ -1,6 +1,6 @@
 // The orbit of a deep view's center, worked out in long fixed point. Every sample then follows only
 // its small difference from this orbit (deep_orbit.stet).
-import ./fixed { Fixed }
+import ./fixed { Fixed, spare_words, unit_of, units, weight, word_bits }
 import ./jumps { Jumps }
 import ./orbit { Fuel, escape_norm }
 import ./place { Place }
@@ -15,15 +15,23 @@ pub type Reference {
   has_escaped: Bool = false,
 }
 
-// Whether this is the orbit of that place's center, to as many words as its depth needs.
+// Whether this is the orbit of that place's center.
 pub spec fn Reference.is_of(self, place: Place) -> Bool {
-  @c.0 == place.re.with_words(place.words_needed())
-    and @c.1 == place.im.with_words(place.words_needed())
+  stands_for(@c.0, place.re, place.tick_shift()) and stands_for(@c.1, place.im, place.tick_shift())
+}
+
+// A coordinate that's cut short still has 40 bits below a tick, and every one of them is right.
+spec fn stands_for(cut: Fixed, full: Fixed, tick_shift: Size) -> Bool {
+  lost = units(full) - units(cut) * weight(full.words() - cut.words())
+  cut.words() <= full.words()
+    and cut.words() * word_bits >= tick_shift + 40
+    and 0 <= lost * (1 << 40) < unit_of(tick_shift, full.words())
 }
 
 pub fn Reference.new(place: Place) -> Reference {
   claim result.is_of(place)
 
+  proof spare_words(place.tick_shift(), place.words_needed(), place.re.words())
   c = (place.re.with_words(place.words_needed()), place.im.with_words(place.words_needed()))
   Reference { points: [Scaled(0.0, 0.0), Scaled.of_fixed(c.0, c.1)], c, z: c }
 }
