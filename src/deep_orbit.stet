@@ -19,7 +19,7 @@ const scaled_step_fuel = 12
 // `at` is the position in the center's orbit that `difference` is measured from, and the size of
 // `stretch` is the factor by which the orbit has spread its neighborhood.
 pub type DeepOrbit {
-  offset: Scaled,
+  pub readonly offset: Scaled,
   difference: Scaled,
   at: Size = 1,
   iterations: Size = 1,

@@ -4,7 +4,7 @@ import ./grid { FloatSpacing, Grid, float_coordinate, floats_stay_apart }
 import ./orbit { FloatOrbit, Fuel, Outcome }
 import ./place { Place }
 import ./reference { Reference }
-import ./scaled { Scaled }
+import ./scaled { Scaled, counts_stay_apart }
 
 type Center = float(re: F64, im: F64, spacing: FloatSpacing) | deep(Reference, tick_shift: Size)
 type Orbit = float(FloatOrbit) | deep(DeepOrbit)
@@ -53,7 +53,7 @@ pub fn Plane.probe(self, x: Int, y: Int) -> Probe {
     }
     :deep(_, tick_shift) => {
       ticks = @grid.offset(x, y)
-      :deep(DeepOrbit(Scaled(F64(ticks.re), F64(ticks.im), -tick_shift)))
+      :deep(DeepOrbit(Scaled.of_counts(ticks.re, ticks.im, -tick_shift)))
     }
   }
 
@@ -85,5 +85,43 @@ pub proof fn float_probes_stay_apart(plane: Plane, x: Int, y: Int) {
   if plane.center is :float(re, im, spacing) {
     floats_stay_apart(re, x - plane.grid.width / 2, spacing)
     floats_stay_apart(im, plane.grid.height / 2 - y - 1, spacing)
+  }
+}
+
+// Deeper down, each orbit starts at its own sample's offset from the center, to within a hundredth
+// of a tick. Neighbors are at least a whole tick apart.
+pub proof fn deep_probe_is_on_its_sample(plane: Plane, x: Int, y: Int) {
+  require 0 <= x <= plane.grid.width, 0 <= y <= plane.grid.height
+
+  spec ticks = plane.grid.offset(x, y)
+  claim if plane.center is :deep(_, _) {
+    plane.probe(x, y).orbit is :deep(orbit)
+      and orbit.offset.measures(ticks.re, ticks.im, -plane.place.tick_shift())
+  }
+}
+
+// No two deep samples start from the same number.
+pub proof fn deep_probes_stay_apart(plane: Plane, x: Int, y: Int, other_x: Int, other_y: Int) {
+  require 0 <= x < plane.grid.width, 0 <= y < plane.grid.height
+  require 0 <= other_x < plane.grid.width, 0 <= other_y < plane.grid.height
+  require x != other_x or y != other_y
+
+  claim if plane.probe(x, y).orbit is :deep(one)
+      and plane.probe(other_x, other_y).orbit is :deep(other) {
+    one.offset != other.offset
+  }
+
+  deep_probe_is_on_its_sample(plane, x, y)
+  deep_probe_is_on_its_sample(plane, other_x, other_y)
+  (ticks, other_ticks) = (plane.grid.offset(x, y), plane.grid.offset(other_x, other_y))
+  prove ticks != other_ticks
+  if plane.probe(x, y).orbit is :deep(one) and plane.probe(other_x, other_y).orbit is :deep(other) {
+    counts_stay_apart(
+      one.offset,
+      (ticks.re, ticks.im),
+      other.offset,
+      (other_ticks.re, other_ticks.im),
+      -plane.place.tick_shift(),
+    )
   }
 }

@@ -1,5 +1,7 @@
 // Complex numbers with an F64's digits and an Int's range of exponents. An F64 ends at 1e-308, and
 // the distances in a dive don't.
+part scaled_lemmas
+
 import ./fixed { Fixed }
 
 // Zero's exponent is below every other, so that sums and comparisons need no case for it.
@@ -16,6 +18,37 @@ pub fn Scaled.new(re: F64, im: F64, exponent: Int = 0) -> Scaled {
   shift = Int(larger.bits() >> 52) - 1022
   factor = power_of_two(-shift)
   Scaled { re: re * factor, im: im * factor, exponent: exponent + shift }
+}
+
+// Whether it's this many units of `2^unit` each way, to within a hundredth of one.
+pub spec fn Scaled.measures(self, re: Int, im: Int, unit: Int) -> Bool {
+  if re == 0 and im == 0 {
+    return @re == 0.0 and @im == 0.0 and @exponent == zero_exponent
+  }
+
+  shift = @exponent - unit
+  0 <= shift <= 45
+    and (@re * F64(1 << shift) - F64(re)).abs() <= 0.01
+    and (@im * F64(1 << shift) - F64(im)).abs() <= 0.01
+}
+
+// A count of up to 43 bits, which an F64 holds with 10 to spare.
+pub type Count = Int where -(1 << 43) <= it <= 1 << 43
+
+// Returns `(re + im·i) * 2^unit`.
+pub fn Scaled.of_counts(re: Count, im: Count, unit: Int) -> Scaled {
+  claim result.measures(re, im, unit)
+
+  spec larger = max(F64(re).abs(), F64(im).abs())
+  spec shift = Int(larger.bits() >> 52) - 1022
+  proof if re != 0 or im != 0 {
+    prove 0.9 <= larger <= 1e13
+    prove 0 <= shift <= 45
+    scaling_undoes(re, shift)
+    scaling_undoes(im, shift)
+  }
+
+  Scaled(F64(re), F64(im), unit)
 }
 
 pub fn Scaled.of_fixed(re: Fixed, im: Fixed) -> Scaled {
