@@ -4,7 +4,6 @@ import ./glide { Glide, frame_time }
 import ./grid { Cells, Grid }
 import ./image { Image }
 import ./movement { Move }
-import ./orbit { Fuel }
 import ./palette { Palette }
 import ./pilot { Course, Pilot, dive_toward, has_seen_enough }
 import ./place { Place }
@@ -128,7 +127,7 @@ spec fn App.has_followed(self, course: Course, from: Place, grid: Grid) -> Bool 
 }
 
 // Does one short slice of work.
-pub fn App.work(edit self, now: Duration, fuel: Fuel = slice_fuel) {
+pub fn App.work(edit self, now: Duration, fuel: Size = slice_fuel) {
   // The viewer is never taken deeper from a picture that's mostly black.
   claim if (old @drawing).picture.is_mostly_black() { @place.depth <= (old @place).depth }
 

@@ -15,7 +15,7 @@ fn next_second() -> Duration {
   Clock.now() - Moment.epoch()
 }
 
-fn App.fly_one_leg(edit self, fuel: Fuel = slice_fuel) {
+fn App.fly_one_leg(edit self, fuel: Size = slice_fuel) {
   start = @place
   while @place == start { @work(next_second(), fuel) }
 }

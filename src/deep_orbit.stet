@@ -4,6 +4,7 @@
 // each step takes d to (2Z + d)·d + offset. That needs few digits however deep the view is. The
 // digits would be lost where Z + d is smaller than d, so there d becomes the whole of z, and the
 // center's orbit is followed again from its start at 0.
+import cost
 import ./jumps { Jump, steps_to_next_jump }
 import ./orbit { Fuel, Outcome, caught_exponent, escape_norm, escaped_after }
 import ./reference { Reference }
@@ -30,6 +31,10 @@ pub fn DeepOrbit.new(offset: Scaled) -> DeepOrbit { DeepOrbit { offset, differen
 
 pub fn DeepOrbit.run(edit self, reference: Reference, limit: Size, edit fuel: Fuel) -> Outcome {
   require reference.is_ready(limit)
+
+  // It pays for its work, and stops within one round of running out.
+  claim fuel <= old fuel and cost.steps() <= 3 * (old fuel - fuel) + 1
+  claim if old fuel > 0 { fuel > -50 }
 
   loop {
     z = reference.points[@at].plus(@difference)
@@ -74,6 +79,8 @@ fn DeepOrbit.step_scaled(edit self, center: Scaled, z: Scaled) {
 // Takes at least one step, and stops as soon as `run` has something to see to. Returns how many it
 // took.
 fn DeepOrbit.step_in_floats(edit self, points: [Scaled], limit: Size) -> Size {
+  claim result <= 16 and cost.steps() <= result + 1
+
   (offset_re, offset_im) = @offset.to_floats()
   most = min(steps_to_next_jump(@at), min(limit - @iterations, points.size - 1 - @at))
   var d = @difference.to_floats(), stretch = 1.0, steps = 0

@@ -1,5 +1,6 @@
 // Following one point's orbit, z → z² + c, in ordinary floats. An orbit can stop after any step and
 // carry on later.
+import cost
 
 // An orbit has escaped once |z|² passes this. A large radius makes the colors blend smoothly.
 pub const escape_norm = 65_536.0
@@ -28,6 +29,10 @@ pub fn FloatOrbit.new(c: (F64, F64)) -> FloatOrbit {
 }
 
 pub fn FloatOrbit.run(edit self, limit: Size, edit fuel: Fuel) -> Outcome {
+  // It pays for its work, and stops when it runs out.
+  claim fuel <= old fuel and cost.steps() <= old fuel - fuel + 1
+  claim if old fuel >= 0 { fuel >= 0 }
+
   var re = @z.0, im = @z.1, iterations = @iterations, stretch = @stretch
   var norm = re * re + im * im
   stop = min(limit, iterations + fuel)
