@@ -70,27 +70,76 @@ fn bookmark_survives_a_restart() {
   if places.size != 3 or places[1] != places[2] { panic("the place changed: {places}") }
 }
 
-// Drawing the cusp at 0.25 would take minutes at depth 30, and hours at depth 100,000.
-fn key_interrupts_the_cusp(depth: Size, magnification: Str) {
-  zeros = ",0".repeat(depth / 52 + 2)
-  place = `{"re":{"whole":0,"fraction":[1125899906842624`
-    + zeros
-    + `]},`
-    + `"im":{"whole":0,"fraction":[0`
-    + zeros
-    + `]},"depth":`
-    + "{depth}"
-    + `}`
+// A number of quarters as a bookmark has it, with words enough for this depth.
+fn coordinate(quarters: Int, depth: Size) -> Text {
+  fraction = "{quarters.floor_mod(4) << 50}{",0".repeat(depth / 52 + 2)}"
+  "\{\"whole\":{quarters.floor_div(4)},\"fraction\":[{fraction}]}"
+}
+
+// A key takes some 30 ms to show on an idle machine.
+const usual_delay = 300ms
+
+// A view that takes minutes or hours to draw. The coordinates are in quarters.
+data SlowView {
+  re: Int,
+  im: Int = 0,
+  depth: Size,
+  magnification: Text,
+  size: (u16, u16) = (160, 50),
+}
+
+const slow_views: List<SlowView> = [
+  // The cusp, in floats, in differences from the center's orbit, in differences too small for a
+  // float, and where the center's orbit is the slow part.
+  SlowView { re: 1, depth: 30, magnification: "×1.0e9" },
+  SlowView { re: 1, depth: 60, magnification: "×1.1e18" },
+  SlowView { re: 1, depth: 1100, magnification: "×1.3e331" },
+  SlowView { re: 1, depth: 100_000, magnification: "×9.9e30102" },
+  // Two necks, one of them on a large terminal, and a filament.
+  SlowView { re: -3, depth: 18, magnification: "×262,144", size: (320, 90) },
+  SlowView { re: -5, depth: 40, magnification: "×1.0e12" },
+  SlowView { re: 0, im: 4, depth: 100_000, magnification: "×9.9e30102" },
+]
+
+// Reads the screen for a while, since the program stops drawing if nobody does.
+fn Run.watch(edit self, time: Duration) {
+  deadline = Clock.monotonic() + time
+  terminal = Exec.stream(@child, :input) else panic("it has no terminal")
+  while Clock.monotonic() < deadline {
+    output = tasks.limit_waits(deadline - Clock.monotonic(), () => terminal.next()) catch _ { none }
+    if output is some(bytes) { _ = @screen.push(bytes) }
+  }
+}
+
+fn Run.time_key(edit self, key: Str, text: Str) -> Duration {
+  @watch(200ms)
+  if @screen.frame(0).text().contains("sharp") { panic("there's no drawing to interrupt") }
+
+  start = Clock.monotonic()
+  @press(key, text, patience: 2s)
+  Clock.monotonic() - start
+}
+
+fn keys_interrupt(view: SlowView) {
+  (re, im) = (coordinate(view.re, view.depth), coordinate(view.im, view.depth))
+  place = "\{\"re\":{re},\"im\":{im},\"depth\":{view.depth}}"
   io.save(bookmark_file, `{"bookmarks":[{"saved":"2027-01-01T00:00:00Z","place":` + place + `}]}`)
 
-  var run = Run.start()
+  var run = Run.start(view.size.0, view.size.1)
   run.press("o", "Bookmarks")
-  run.press("\r", "○  {magnification}")
-  _ = tasks.sleep(1s)
+  run.press("\r", "○  {view.magnification}")
 
-  // This takes some 30 ms on an idle machine.
-  run.press("0", "  ×1 ", patience: 2s)
+  var delays = List<Duration>()
+  for name in ["ember", "forest", "orchid", "silver"] {
+    delays.push(run.time_key("p", "Colors: {name}"))
+  }
+
+  delays.push(run.time_key("0", "  ×1 "))
   run.quit()
+
+  // The middle delay is judged, since a busy machine may hold up any one key.
+  delays.sort()
+  if delays[2] > usual_delay { panic("keys took {delays[2]} at {view.magnification}") }
 }
 
 // Straight down from the first view, all is black but a thin stripe.
@@ -106,7 +155,6 @@ fn autopilot_leaves_the_stripe() {
 
 fn main() {
   bookmark_survives_a_restart()
-  key_interrupts_the_cusp(30, "×1.0e9")
-  key_interrupts_the_cusp(100_000, "×9.9e30102")
+  for view in slow_views { keys_interrupt(view) }
   autopilot_leaves_the_stripe()
 }
