@@ -40,10 +40,17 @@ fn with_added(contents: [u8]?, bookmark: Bookmark) -> List<u8> {
 }
 
 pub fn load(file: Path) -> List<Bookmark> {
+  claim never uses files except [files.read]
+
   contents = io.read(file) catch io.Error { reason: :missing, .. } { return [] }
   parse(contents)
 }
 
 pub fn add(file: Path, bookmark: Bookmark) {
+  // The file is only changed by an update, which takes turns and replaces it all at once.
+  claim never uses files except [io.update]
+  claim if succeeds { io.update returned _ }
+  claim before with_added(_, added) { added == bookmark }
+
   io.update(file, wait: longest_wait, contents => with_added(contents, bookmark))
 }

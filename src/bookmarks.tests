@@ -1,3 +1,4 @@
+import sim
 import system { FakeDisk }
 import tasks
 import ./helpers { deeper_copy }
@@ -45,4 +46,20 @@ test "a file that can't be read as bookmarks is reported and left alone" {
 test "several savers at once all keep their bookmarks" {
   _ = tasks.map([1, 2, 3], depth => add(file, at(Place.home().at_depth(depth))))
   expect load(file).map(bookmark => bookmark.place.depth).sorted() == [1, 2, 3]
+}
+
+test "a crash or a failing disk during a save loses nothing that was saved" {
+  earlier = [at(deeper_copy(1123)), at(Place.home())]
+  for bookmark in earlier { add(file, bookmark) }
+
+  latest = at(Place.home().at_depth(7))
+  is_saved = simulate(() => sim.with_crashes(() => {
+    add(file, latest) catch _ { return false }
+    true
+  }))
+
+  Disk.restart(Sim.below(9))
+  kept = load(file)
+  expect kept.first_items(2) == earlier[..] and kept[2..].all(bookmark => bookmark == latest)
+  if is_saved { expect kept.size > 2 }
 }

@@ -7,8 +7,12 @@ import screen_io { ScreenIo }
 import terminal
 import extra/term_ui as ui
 import ./app { App }
+import ./bookmarks
 import ./panels { Panel }
 import ./view
+
+// Nothing else can overwrite or remove the bookmarks.
+claim never uses files except [bookmarks.load, bookmarks.add]
 
 // Explores the Mandelbrot set.
 data Options {

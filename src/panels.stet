@@ -14,6 +14,9 @@ pub type Panel =
   | bookmarks(List<Bookmark>, selected: Size)
 
 pub fn save_bookmark(edit app: App, file: Path) {
+  claim bookmarks.add called
+  claim before bookmarks.add(_, bookmark) { bookmark.place == old app.place }
+
   bookmarks.add(file, Bookmark { saved: Clock.now(), place: app.place }) catch e {
     app.notice = "Not saved, since {file.display()} can't be updated: {e}"
     return
