@@ -158,6 +158,18 @@ pub fn App.work(edit self, now: Duration, fuel: Size = slice_fuel) {
 }
 
 fn App.fly(edit self, now: Duration) {
+  claim if (old self).is_on_autopilot() and (old @drawing).picture.is_mostly_black() {
+    @place.depth < (old @place).depth or @place == Place.home()
+  }
+
+  claim if (old self).is_on_autopilot() {
+    any Pilot.decide(_, seen, depth) returned course {
+      identical(seen, old @drawing)
+        and depth == (old @place).depth
+        and @has_followed(course, old @place, (old self).grid())
+    }
+  }
+
   edit pilot = @pilot else return
   course = pilot.decide(@drawing, @place.depth)
   move = match course {
