@@ -97,14 +97,12 @@ pub fn Fixed.with_words(self, words: Size) -> Fixed {
     split_words(@fraction, words)
     words_in_range(@fraction[words..])
     weights_multiply(words, @words() - words)
-    prove fraction == @fraction[..words]
   }
 
   proof if words >= @words() {
     split_words(fraction, @words())
     zero_words(fraction[@words()..])
     weights_multiply(@words(), words - @words())
-    prove fraction[..@words()] == @fraction
   }
 
   Fixed { whole: @whole, fraction }

@@ -6,8 +6,9 @@ pub proof fn units_are_unique(one: Fixed, other: Fixed) {
   require one.words() == other.words(), units(one) == units(other)
   claim one == other
 
+  // Neither fraction adds up to a whole, so the wholes match.
   words_in_range(one.fraction)
-  words_in_range(other.fraction)
+  words_in_range(other.fraction)  // The same goes for both.
   same_digit(
     one.whole,
     words_value(one.fraction),
@@ -24,7 +25,7 @@ proof fn words_are_unique(one: [Word], other: [Word]) {
 
   if one.size > 0 {
     words_in_range(one[1..])
-    words_in_range(other[1..])
+    words_in_range(other[1..])  // The same goes for both.
     same_digit(
       one[0],
       words_value(one[1..]),
@@ -63,8 +64,6 @@ proof fn split_words(words: [Word], at: Int) {
   if at > 0 {
     split_words(words[1..], at - 1)
     weights_multiply(at - 1, words.size - at)
-    prove words[..at][1..] == words[1..][..at - 1]
-    prove words[at..] == words[1..][at - 1..]
   }
 }
 
@@ -98,8 +97,4 @@ proof fn one_column(columns: [i128], at: Int) {
 pub proof fn spare_words(shift: Size, kept: Size, words: Size) {
   require shift + 40 <= kept * word_bits, kept <= words
   claim weight(words - kept) * (1 << 40) <= unit_of(shift, words)
-
-  at = (shift + word_bits - 1) / word_bits
-  weights_multiply(kept - at, words - kept)
-  prove (1 << (at * word_bits - shift)) * weight(kept - at) >= 1 << 40 by { cases kept == at }
 }

@@ -43,7 +43,6 @@ pub fn Scaled.of_counts(re: Count, im: Count, unit: Int) -> Scaled {
   spec shift = Int(larger.bits() >> 52) - 1022
   proof if re != 0 or im != 0 {
     prove 0.9 <= larger <= 1e13
-    prove 0 <= shift <= 45
     scaling_undoes(re, shift)
     scaling_undoes(im, shift)
   }

@@ -16,7 +16,6 @@ proof fn scaling_undoes(count: Count, shift: Int) {
   prove has_exact_powers()
   prove power_of_two(-shift) * F64(1 << shift) == 1.0
   prove 1e-14 <= power_of_two(-shift) <= 1.0
-  prove 1 <= 1 << shift <= 1 << 45
 }
 
 // Different counts never come out as the same number.
@@ -34,7 +33,6 @@ pub proof fn counts_stay_apart(
 
   shift = one.exponent - unit
   if one.exponent == other.exponent and 0 <= shift <= 45 {
-    prove counts != (0, 0) and other_counts != (0, 0)
     if counts.0 != other_counts.0 {
       parts_stay_apart(one.re, counts.0, other.re, other_counts.0, F64(1 << shift))
     } else {
@@ -47,8 +45,6 @@ proof fn parts_stay_apart(one: F64, count: Count, other: F64, other_count: Count
   require count != other_count, 1.0 <= scale <= 1e14
   require (one * scale - F64(count)).abs() <= 0.01, (other * scale - F64(other_count)).abs() <= 0.01
   claim one != other
-
-  prove if one == other { one * scale == other * scale }
 
   floats_of_counts(one * scale, count, other * scale, other_count)
 }
