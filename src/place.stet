@@ -59,6 +59,8 @@ pub fn Place.point(self, offset: Offset) -> (Fixed, Fixed) {
 pub fn Place.moved(self, offset: Offset) -> Place? {
   claim if result is some(to) { (to.re, to.im) == @point(offset) and to.depth == @depth }
   claim if offset.re == 0 and offset.im == 0 { result == self }
+  claim (result is not none)
+    == (-3 <= @point(offset).0.whole < 3 and -3 <= @point(offset).1.whole < 3)
 
   (re, im) = @point(offset)
   proof if offset.re == 0 and offset.im == 0 {
