@@ -128,6 +128,8 @@ spec fn App.has_followed(self, course: Course, from: Place, grid: Grid) -> Bool 
 
 // Does one short slice of work.
 pub fn App.work(edit self, now: Duration, fuel: Size = slice_fuel) {
+  proved require fuel <= slice_fuel
+
   // The viewer is never taken deeper from a picture that's mostly black.
   claim if (old @drawing).picture.is_mostly_black() { @place.depth <= (old @place).depth }
 

@@ -4,7 +4,6 @@
 // each step takes d to (2Z + d)·d + offset. That needs few digits however deep the view is. The
 // digits would be lost where Z + d is smaller than d, so there d becomes the whole of z, and the
 // center's orbit is followed again from its start at 0.
-import cost
 import ./jumps { Jump, steps_to_next_jump }
 import ./orbit { Fuel, Outcome, caught_exponent, escape_norm, escaped_after }
 import ./reference { Reference }
@@ -29,14 +28,23 @@ pub type DeepOrbit {
 
 pub fn DeepOrbit.new(offset: Scaled) -> DeepOrbit { DeepOrbit { offset, difference: offset } }
 
+// How many times a deep orbit has been moved on: by a jump, one iteration, or up to 16 in floats.
+pub spec fn deep_rounds() -> Int {
+  DeepOrbit.take_jump.calls.size
+    + DeepOrbit.step_scaled.calls.size
+    + DeepOrbit.step_in_floats.calls.size
+}
+
 pub fn DeepOrbit.run(edit self, reference: Reference, limit: Size, edit fuel: Fuel) -> Outcome {
   require reference.is_ready(limit)
 
-  // It pays for its work, and stops within one round of running out.
-  claim fuel <= old fuel and cost.steps() <= 3 * (old fuel - fuel) + 1
+  // It pays for each round, and stops within one of running out.
+  claim 12 * deep_rounds() <= old fuel - fuel
   claim if old fuel > 0 { fuel > -50 }
 
   loop {
+    invariant 12 * deep_rounds() <= old fuel - fuel
+
     z = reference.points[@at].plus(@difference)
     (re, im) = z.to_floats()
     norm = re * re + im * im
@@ -79,7 +87,7 @@ fn DeepOrbit.step_scaled(edit self, center: Scaled, z: Scaled) {
 // Takes at least one step, and stops as soon as `run` has something to see to. Returns how many it
 // took.
 fn DeepOrbit.step_in_floats(edit self, points: [Scaled], limit: Size) -> Size {
-  claim result <= 16 and cost.steps() <= result + 1
+  claim result <= 16 and @iterations == old @iterations + result
 
   (offset_re, offset_im) = @offset.to_floats()
   most = min(steps_to_next_jump(@at), min(limit - @iterations, points.size - 1 - @at))

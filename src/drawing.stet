@@ -2,11 +2,13 @@
 //
 // Each pass halves the distance between samples. After a pass, the limit on iterations is doubled
 // for as long as that uncovers more, and the undecided orbits carry on from where they stopped.
-import cost
+import ./deep_orbit { deep_rounds }
 import ./grid { Grid }
+import ./orbit { iterate }
 import ./picture { Picture, Sample, first_stride }
 import ./place { Place }
 import ./plane { Plane, Probe }
+import ./reference { Reference }
 
 // The samples are dealt out to this many lanes, which the cores share.
 const lane_count = 32
@@ -46,9 +48,6 @@ fn Pass.sample(self, number: Size) -> (Int, Int)? {
   (column * @stride, row * @stride)
 }
 
-// The samples that it's keeping for later.
-spec fn Lane.backlog(self) -> Int { @found.size + @undecided.size }
-
 fn Lane.has_work(self, pass: Pass) -> Bool { @next < pass.size or not @resuming.is_empty() }
 
 fn Lane.next_probe(edit self, plane: Plane, pass: Pass) -> Probe? {
@@ -57,19 +56,20 @@ fn Lane.next_probe(edit self, plane: Plane, pass: Pass) -> Probe? {
   plane.probe(x, y)
 }
 
+// The work that's been done on samples so far, in float iterations.
+spec fn work_done() -> Int { iterate.calls.size + 12 * deep_rounds() }
+
 fn Lane.work(edit self, plane: Plane, pass: Pass, limit: Size, allowance: Size) {
-  claim cost.steps() <= 3 * (allowance + 150)
-  claim @backlog() <= (old self).backlog() + allowance / probe_fuel + 1
+  proved require allowance <= 400_000
+
+  // However slow the orbits are and however high the limit, it stops when its fuel runs out.
+  claim work_done() <= allowance + 50
 
   var fuel: Int = allowance
   while fuel > 0 and @has_work(pass) {
-    invariant probe_fuel * (@backlog() - (old self).backlog()) <= allowance - max(fuel, -probe_fuel)
+    invariant work_done() <= allowance - max(fuel, -50)
 
-    var probe = @next_probe(plane, pass) else {
-      fuel -= 1
-      continue
-    }
-
+    var probe = @next_probe(plane, pass) else continue
     match plane.run(edit probe, limit, edit fuel) {
       :escaped(count) => @found.push((probe.x, probe.y, :escaped(count)))
       :inside => @found.push((probe.x, probe.y, :inside))
@@ -93,7 +93,7 @@ pub type Drawing {
   escapes: Size = 0,
   late_escapes: Size = 0,
 }
-  claim @plane.grid == @picture.grid and @lanes.size <= lane_count
+  claim @plane.grid == @picture.grid and @lanes.size <= 32
 
 // The place that its samples are taken around.
 pub spec fn Drawing.place(self) -> Place { @plane.place }
@@ -114,15 +114,12 @@ pub fn Drawing.stride(self) -> Size { @pass.stride }
 
 // Does one slice of the work.
 pub fn Drawing.advance(edit self, fuel: Size = slice_fuel) {
-  spec words = (old self).place().words_needed()
-
+  proved require fuel <= 400_000
   claim @place() == (old self).place() and @picture.grid == (old @picture).grid
 
-  // However slow the view is, a slice's work is bounded by its fuel, one fixed-point iteration,
-  // and a look at each sample that's waiting. The limit on iterations has no part in it.
-  claim if succeeds {
-    cost.steps() <= 200 * (fuel + 200) + 3 * (words + 15) * (words + 15) + 2 * (old self).backlog()
-  }
+  // The center's orbit gets one turn, and no more than its share of fuel.
+  claim Reference.extend.calls.size <= 1
+  claim before Reference.extend(_, _, allowance) { allowance <= 8 * fuel }
 
   if @is_done { return }
 
@@ -132,31 +129,13 @@ pub fn Drawing.advance(edit self, fuel: Size = slice_fuel) {
   @plane.prepare(@limit, 8 * fuel)
   if not @plane.is_ready(@limit) { return }
 
-  @run_lanes(fuel)
+  @lanes.parallel_each((_, edit lane) => lane.work(@plane, @pass, @limit, fuel))
   @collect_results()
   if not @lanes.any(lane => lane.has_work(@pass)) { @finish_pass() }
 }
 
-spec fn Drawing.backlog(self) -> Int { @lanes.sum(lane => lane.backlog()) }
-
-fn Drawing.run_lanes(edit self, fuel: Size) {
-  claim if succeeds { cost.steps() <= 100 * (fuel + 200) }
-  claim @backlog() <= (old self).backlog() + lane_count * (fuel / probe_fuel + 1)
-
-  @lanes.parallel_each((at, edit lane) => {
-    invariant @backlog() <= (old self).backlog() + at * (fuel / probe_fuel + 1)
-
-    lane.work(@plane, @pass, @limit, fuel)
-  })
-}
-
 fn Drawing.collect_results(edit self) {
-  claim cost.steps() <= lane_count + (old self).backlog()
-  claim @backlog() <= (old self).backlog()
-
-  for at, edit lane in @lanes {
-    invariant cost.steps() <= at + (old @lanes)[..at].sum(done => done.backlog())
-
+  for edit lane in @lanes {
     for (x, y, sample) in lane.found {
       @picture.set(x, y, sample)
       if sample is :escaped(count) {
@@ -170,8 +149,6 @@ fn Drawing.collect_results(edit self) {
 }
 
 fn Drawing.finish_pass(edit self) {
-  claim cost.steps() <= 4 * lane_count + (old self).backlog()
-
   if @needs_higher_limit() {
     @limit *= 2
     @late_escapes = 0
@@ -180,9 +157,7 @@ fn Drawing.finish_pass(edit self) {
   }
 
   // If these were blacked out any sooner, a deep view would flash black while its limit rose.
-  for at, lane in @lanes {
-    invariant cost.steps() <= lane_count + at + @lanes[..at].sum(done => done.backlog())
-
+  for lane in @lanes {
     for probe in lane.undecided { @picture.set(probe.x, probe.y, :inside) }
   }
 

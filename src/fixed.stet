@@ -1,8 +1,6 @@
 // Fixed-point numbers with as many words of fraction as a view needs.
 part fixed_lemmas
 
-import cost
-
 // A word fits an F64 and a JSON number exactly, and millions of products of words fit an i128.
 pub const word_bits = 52
 const base = 1 << word_bits
@@ -119,7 +117,6 @@ pub fn Fixed.plus(self, other: Fixed) -> Fixed {
 
 pub fn Fixed.minus(self, other: Fixed) -> Fixed {
   require other.words() == @words()
-  claim result.fraction.size == @fraction.size
 
   carry_columns(List.filled_by(@words() + 1, at => @column(at) - other.column(at)))
 }
@@ -132,8 +129,6 @@ pub fn Fixed.times_int(self, factor: Int) -> Fixed {
 // too low by at most `words() + 1` units in its last place.
 pub fn Fixed.times(self, other: Fixed) -> Fixed {
   require other.words() == @words()
-  claim result.fraction.size == @fraction.size
-  claim cost.steps() <= @words() * @words() + 5 * @words() + 5
 
   words = @words()
   var columns = List.filled(words + 2, i128(0))

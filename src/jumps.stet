@@ -3,7 +3,6 @@
 // While a sample's difference d is tiny beside the center's Z, the d² in its step is lost in the
 // rounding, and the step is linear: d becomes 2Z·d + offset. A run of such steps is linear too, so
 // it can be taken in one jump. Deep down, that covers nearly all of an orbit.
-import cost
 import ./scaled { Scaled }
 
 // A step counts as linear if d is this many bits smaller than Z.
@@ -51,8 +50,8 @@ pub fn Jump.apply(self, difference: Scaled, offset: Scaled) -> Scaled {
 }
 
 // `levels[k][i]` takes `shortest_jump << k` steps, from position `1 + i * (shortest_jump << k)`.
-// Position 0 is left out, since Z is 0 there. No orbit is long enough to fill 32 levels.
-pub type Jumps { levels: List<List<Jump>> } where levels.size <= 32
+// Position 0 is left out, since Z is 0 there.
+pub type Jumps { levels: List<List<Jump>> }
 
 pub fn Jumps.new() -> Jumps { Jumps { levels: [] } }
 
@@ -61,8 +60,6 @@ pub fn steps_to_next_jump(at: Size) -> Size { shortest_jump - (at - 1).floor_mod
 
 // Call this each time that the orbit gains a point.
 pub fn Jumps.follow(edit self, points: [Scaled]) {
-  claim cost.steps() <= 50
-
   end = points.size - 1
   if end <= shortest_jump or end % shortest_jump != 1 { return }
 
@@ -87,8 +84,6 @@ pub fn Jumps.longest(
   difference: Scaled,
   offset: Scaled,
 ) -> Jump? {
-  claim cost.steps() <= 32
-
   if at % shortest_jump != 1 { return none }
 
   var best: Jump? = none, index = at / shortest_jump

@@ -1,6 +1,5 @@
 // Following one point's orbit, z → z² + c, in ordinary floats. An orbit can stop after any step and
 // carry on later.
-import cost
 
 // An orbit has escaped once |z|² passes this. A large radius makes the colors blend smoothly.
 pub const escape_norm = 65_536.0
@@ -28,17 +27,23 @@ pub fn FloatOrbit.new(c: (F64, F64)) -> FloatOrbit {
   FloatOrbit { c, z: c, iterations: 1, stretch: 1.0 }
 }
 
+pub inline fn iterate(re: F64, im: F64, c: (F64, F64)) -> (F64, F64) {
+  (re * re - im * im + c.0, 2.0 * re * im + c.1)
+}
+
 pub fn FloatOrbit.run(edit self, limit: Size, edit fuel: Fuel) -> Outcome {
-  // It pays for its work, and stops when it runs out.
-  claim fuel <= old fuel and cost.steps() <= old fuel - fuel + 1
+  // It pays for each iteration, and stops when the fuel runs out.
+  claim iterate.calls.size == old fuel - fuel
   claim if old fuel >= 0 { fuel >= 0 }
 
   var re = @z.0, im = @z.1, iterations = @iterations, stretch = @stretch
   var norm = re * re + im * im
   stop = min(limit, iterations + fuel)
   while iterations < stop and norm <= escape_norm and stretch >= caught_norm {
+    invariant iterate.calls.size == iterations - @iterations
+
     stretch *= 4.0 * norm
-    (re, im) = (re * re - im * im + @c.0, 2.0 * re * im + @c.1)
+    (re, im) = iterate(re, im, @c)
     norm = re * re + im * im
     iterations += 1
   }

@@ -1,10 +1,9 @@
 // Starts and runs the orbits of a view's samples, in the arithmetic that its depth calls for.
-import cost
 import ./deep_orbit { DeepOrbit }
 import ./grid { FloatSpacing, Grid, float_coordinate, floats_stay_apart }
 import ./orbit { FloatOrbit, Fuel, Outcome }
 import ./place { Place }
-import ./reference { Reference, step_fuel }
+import ./reference { Reference }
 import ./scaled { Scaled, counts_stay_apart }
 
 type Center = float(re: F64, im: F64, spacing: FloatSpacing) | deep(Reference, tick_shift: Size)
@@ -42,7 +41,6 @@ pub fn Plane.is_ready(self, limit: Size) -> Bool {
 
 pub fn Plane.prepare(edit self, limit: Size, allowance: Fuel) {
   claim @place == old @place and @grid == old @grid
-  claim cost.steps() <= 8 * (max(allowance, 0) + step_fuel((old @place).words_needed()))
 
   if edit @center is :deep(reference, _) { reference.extend(limit, allowance) }
 }

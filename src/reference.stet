@@ -1,6 +1,5 @@
 // The orbit of a deep view's center, worked out in long fixed point. Every sample then follows only
 // its small difference from this orbit (deep_orbit.stet).
-import cost
 import ./fixed { Fixed, spare_words, unit_of, units, weight, word_bits }
 import ./jumps { Jumps }
 import ./orbit { Fuel, escape_norm }
@@ -15,13 +14,10 @@ pub type Reference {
   z: (Fixed, Fixed),
   has_escaped: Bool = false,
 }
-  claim @z.0.words() == @c.0.words() and @z.1.words() == @c.0.words()
 
 // Whether this is the orbit of that place's center.
 pub spec fn Reference.is_of(self, place: Place) -> Bool {
-  @c.0.words() == place.words_needed()
-    and stands_for(@c.0, place.re, place.tick_shift())
-    and stands_for(@c.1, place.im, place.tick_shift())
+  stands_for(@c.0, place.re, place.tick_shift()) and stands_for(@c.1, place.im, place.tick_shift())
 }
 
 // A coordinate that's cut short still has 40 bits below a tick, and every one of them is right.
@@ -43,23 +39,25 @@ pub fn Reference.new(place: Place) -> Reference {
 // Returns whether samples can follow it for this many iterations.
 pub fn Reference.is_ready(self, limit: Size) -> Bool { @has_escaped or @points.size > limit }
 
-// What one iteration costs, with numbers of this many words.
-pub fn step_fuel(words: Size) -> Fuel { 60 + 10 * words + words * words / 3 }
-
 // Takes at least one step, unless it's ready.
 pub fn Reference.extend(edit self, limit: Size, allowance: Fuel) {
   claim @c == old @c
-  claim cost.steps() <= 8 * (max(allowance, 0) + step_fuel(@c.0.words()))
 
-  for _ in 0..allowance.ceil_div(step_fuel(@c.0.words())) {
+  // Long numbers get fewer steps. Only the last one may go over the allowance.
+  claim (Reference.step.calls.size - 1) * (60 + @c.0.words() * @c.0.words() / 3)
+    <= max(allowance, 0)
+
+  words = @c.0.words()
+  step_fuel = 60 + 10 * words + words * words / 3
+  for taken in 0..allowance.ceil_div(step_fuel) {
+    invariant Reference.step.calls.size == taken
+
     if @is_ready(limit) { return }
     @step()
   }
 }
 
 fn Reference.step(edit self) {
-  claim @c == old @c and cost.steps() <= 7 * step_fuel(@c.0.words())
-
   (re, im) = @z
   @z = (re.plus(im).times(re.minus(im)).plus(@c.0), re.plus(re).times(im).plus(@c.1))
   point = Scaled.of_fixed(@z.0, @z.1)

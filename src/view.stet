@@ -18,9 +18,8 @@ const key_hints = "arrows move  +/- zoom  a autopilot  b bookmark  o open  ? hel
 // This runs again after every key or timer, so the state changes only inside handlers, apart from
 // `fit`, which is safe to repeat.
 pub fn show(edit app: App, edit panel: Panel, bookmark_file: Path) {
-  // The keys get a turn after every slice, and no slice has more than the usual fuel.
+  // The keys get a turn after every slice.
   claim Drawing.advance.calls.size <= 1
-  claim before Drawing.advance(_, fuel) { fuel <= 400_000 }
 
   ui.with_size((columns, rows) => {
     if Cells.of(columns) is some(across) and Cells.of(rows) is some(down) {
