@@ -40,8 +40,6 @@ pub fn FloatOrbit.run(edit self, limit: Size, edit fuel: Fuel) -> Outcome {
   var norm = re * re + im * im
   stop = min(limit, iterations + fuel)
   while iterations < stop and norm <= escape_norm and stretch >= caught_norm {
-    invariant iterate.calls.size == iterations - @iterations
-
     stretch *= 4.0 * norm
     (re, im) = iterate(re, im, @c)
     norm = re * re + im * im

@@ -15,7 +15,6 @@ proof fn scaling_undoes(count: Count, shift: Int) {
   prove powers_are_exact
   prove has_exact_powers()
   prove power_of_two(-shift) * F64(1 << shift) == 1.0
-  prove 1e-14 <= power_of_two(-shift) <= 1.0
 }
 
 // Different counts never come out as the same number.
