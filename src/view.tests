@@ -67,6 +67,12 @@ test "a click dives into a spot, and the wheel zooms around one" {
   expect rig.app.place == before
 }
 
+test "the wheel closes in on the spot that a click goes to, in an odd column too" {
+  var clicked = Rig.new(), wheeled = Rig.new()
+  expect clicked.press("\x1b[<0;46;9M").contains("-0.4659 +0.3409i")
+  expect wheeled.press("\x1b[<64;46;9M".repeat(20)).contains("-0.46590")
+}
+
 test "the arithmetic changes on the way down" {
   var rig = Rig.new()
   expect rig.press("+".repeat(34)).contains("floats")
