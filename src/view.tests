@@ -1,5 +1,6 @@
 import system { FakeDisk }
 import ./app { slice_gap }
+import ./grid { Grid }
 import ./helpers { deeper_copy, place_near }
 
 with Fs, Disk, FileInfo, FileControl = FakeDisk.new()
@@ -71,6 +72,55 @@ test "the wheel closes in on the spot that a click goes to, in an odd column too
   var clicked = Rig.new(), wheeled = Rig.new()
   expect clicked.press("\x1b[<0;46;9M").contains("-0.4659 +0.3409i")
   expect wheeled.press("\x1b[<64;46;9M".repeat(20)).contains("-0.46590")
+}
+
+// A part of the plane: its center, and the distance between samples.
+type Region { re: F64, im: F64, spacing: F64 }
+
+fn Region.of(place: Place, grid: Grid) -> Region {
+  spacing = F64(grid.pitch).ldexp(-place.tick_shift())
+  Region { re: place.re.to_float(), im: place.im.to_float(), spacing }
+}
+
+// Returns the point that's this many samples right of the center and above it.
+fn Region.point(self, steps: (Int, Int)) -> (F64, F64) {
+  (@re + F64(steps.0) * @spacing, @im + F64(steps.1) * @spacing)
+}
+
+table Gesture | button: Int | levels: Int {
+  click       | 0           | 1
+  wheel_in    | 64          | 1
+  wheel_out   | 65          | -1
+}
+
+// Points at a cell while the screen shows `seen`. Some spot in that cell has to end up at the
+// center after a click, and where it was on the screen after the wheel.
+fn Rig.expect_aim(edit self, gesture: Gesture, cell: (u8, u8), seen: Region, slack: F64) {
+  (grid, depth) = (@app.grid(), @app.place.depth)
+  (column, row) = (cell.0 % (grid.width / 2), cell.1 % (grid.height / 4))
+  _ = @press("\x1b[<{gesture.button};{column + 1};{row + 1}M")
+  expect @app.place.depth == depth + gesture.levels
+
+  after = Region.of(@app.place, grid)
+  spots = List.filled_by(8, n => grid.steps_from_center(2 * column + n % 2, 4 * row + n / 2))
+  expect spots.any(spot => {
+    (was, now) = (seen.point(spot), after.point(if gesture is :click { (0, 0) } else { spot }))
+    now.0.is_near(was.0, slack + 1e-12) and now.1.is_near(was.1, slack + 1e-12)
+  })
+}
+
+type Columns = Int where 12 <= it <= 33
+type Rows = Int where 6 <= it <= 13
+
+test "the mouse acts on the very cell that it points at" (
+  columns: Columns,
+  rows: Rows,
+  gesture: Gesture,
+  cell: (u8, u8),
+) {
+  var rig = Rig.new((columns, rows))
+  rig.app.jump_to(place_near("0.0", "1.0", 12))
+  rig.expect_aim(gesture, cell, Region.of(rig.app.place, rig.app.grid()), slack: 0.0)
 }
 
 test "the arithmetic changes on the way down" {
