@@ -1,7 +1,7 @@
 // The explorer's state, and what the viewer can do to it. It knows nothing about the terminal.
 import ./drawing { Drawing, slice_fuel }
 import ./glide { Glide, frame_time }
-import ./grid { Cells, Grid }
+import ./grid { Cells, Grid, samples_per_pixel }
 import ./image { Image }
 import ./movement { Move }
 import ./palette { Palette }
@@ -78,8 +78,8 @@ pub fn App.steer(edit self, move: Move) {
 
 // Moves about an eighth of the picture's height for each step.
 pub fn App.pan(edit self, right: Int, down: Int) {
-  pixels = @image.height.ceil_div(8)
-  @steer(Move { right: right * pixels, down: down * pixels })
+  step = @image.height.ceil_div(8) * samples_per_pixel
+  @steer(Move { right: right * step, down: down * step })
 }
 
 pub fn App.next_palette(edit self) {

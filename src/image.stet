@@ -55,12 +55,16 @@ fn average(picture: Picture, x: Int, y: Int, exposure: Exposure, palette: Palett
   mean
 }
 
+fn shift_in_pixels(move: Move) -> (F64, F64) {
+  (F64(move.right) / F64(samples_per_pixel), F64(move.down) / F64(samples_per_pixel))
+}
+
 // Returns this image as it looks after the move.
 pub fn Image.after(self, move: Move) -> Image {
   zoom = 1.0.ldexp(move.levels)
+  (right, down) = shift_in_pixels(move)
   @redrawn((x, y) => {
-    pixel =
-      @pixel_near(F64(move.right) + x / zoom, F64(move.down) + y / zoom) else return blank_pixel
+    pixel = @pixel_near(right + x / zoom, down + y / zoom) else return blank_pixel
     Pixel { ..pixel, blur: min(pixel.blur << max(move.levels, 0), first_stride) }
   })
 }
@@ -70,7 +74,7 @@ pub fn Image.after(self, move: Move) -> Image {
 pub fn Image.part_way(self, to: Image, move: Move, share: F64) -> Image {
   (zoom, full_zoom) = ((F64(move.levels) * share).exp2(), 1.0.ldexp(move.levels))
   traveled = if move.levels == 0 { share } else { (1.0 - 1.0 / zoom) / (1.0 - 1.0 / full_zoom) }
-  (right, down) = (F64(move.right), F64(move.down))
+  (right, down) = shift_in_pixels(move)
   @redrawn((x, y) => {
     (old_x, old_y) = (right * traveled + x / zoom, down * traveled + y / zoom)
     (new_x, new_y) = ((old_x - right) * full_zoom, (old_y - down) * full_zoom)

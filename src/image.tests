@@ -22,14 +22,14 @@ test "a deep view gets as wide a range of colors as a shallow one" {
 
 test "a pan shifts the old pixels, and leaves the new edge blank" {
   before = developed(Place.home(), :ocean)
-  after = before.after(Move { right: 3, down: -2 })
+  after = before.after(Move { right: 6, down: -4 })
   expect after.at(10, 10) == before.at(13, 8)
   expect after.at(37, 10) == black and after.at(10, 1) == black
 }
 
 test "after a move, the set is already about where it will be drawn" {
   start = Place.home().at_depth(1)
-  move = each(Move { right: 5, down: -4, levels: 1 }, Move { right: 2, down: 1 })
+  move = each(Move { right: 10, down: -8, levels: 1 }, Move { right: 4, down: 2 })
   guess = developed(start, :ocean).after(move)
   actual = developed(move.destination(start, Grid.new(40, 12)) else panic("it's in reach"), :ocean)
   var misses = 0
@@ -44,7 +44,7 @@ test "after a move, the set is already about where it will be drawn" {
 
 test "sharp pixels outlast the coarse passes, but nothing old is left at the end" {
   (grid, move) =
-    (Grid.new(40, 12), each(Move { right: 3 }, Move { levels: 1 }, Move { levels: -1 }))
+    (Grid.new(40, 12), each(Move { right: 6 }, Move { levels: 1 }, Move { levels: -1 }))
   start = Place.home().at_depth(1)
   place = move.destination(start, grid) else panic("it's in reach")
   var image = developed(start, :ember).after(move), drawing = Drawing.new(place, grid)
@@ -66,7 +66,7 @@ fn looks_the_same(one: Image, other: Image) -> Bool {
 
 test "a glide starts at one image and ends at the other" {
   (from, to) = (developed(Place.home(), :ocean), developed(deep_copy(70), :ember))
-  move = each(Move { right: 7, down: -3, levels: 1 }, Move { levels: -3 }, Move {})
+  move = each(Move { right: 14, down: -6, levels: 1 }, Move { levels: -3 }, Move {})
   expect looks_the_same(from.part_way(to, move, 0.0), from)
   expect looks_the_same(from.part_way(to, move, 1.0), to)
 }

@@ -1,7 +1,7 @@
 // The autopilot's decisions.
 import random { Rng }
 import ./drawing { Drawing }
-import ./grid { Grid, samples_per_pixel }
+import ./grid { Grid }
 import ./movement { Move }
 import ./survey { Part, survey }
 
@@ -25,17 +25,17 @@ pub fn choose(parts: [Part], depth: Size, setbacks: Size) -> Course {
 }
 
 // The next view is half as wide, so it's on the screen if its center is within a quarter of that.
-spec fn is_as_near_as_can_be(center: Int, target: Int, pixels: Int) -> Bool {
-  4 * center.abs() <= pixels and (target - center).abs() == max(target.abs() - pixels / 4, 0)
+spec fn is_as_near_as_can_be(center: Int, target: Int, samples: Int) -> Bool {
+  4 * center.abs() <= samples and (target - center).abs() == max(target.abs() - samples / 4, 0)
 }
 
 // Zooms in as near to this part as it can without leaving what's on the screen.
 pub fn dive_toward(part: Part, grid: Grid) -> Move {
   claim result.levels == 1
-  claim is_as_near_as_can_be(result.right, part.right, grid.width / samples_per_pixel)
-  claim is_as_near_as_can_be(result.down, part.down, grid.height / samples_per_pixel)
+  claim is_as_near_as_can_be(result.right, part.right, grid.width)
+  claim is_as_near_as_can_be(result.down, part.down, grid.height)
 
-  (across, down) = (grid.width / samples_per_pixel / 4, grid.height / samples_per_pixel / 4)
+  (across, down) = (grid.width / 4, grid.height / 4)
   Move { right: part.right.clamp(-across, across), down: part.down.clamp(-down, down), levels: 1 }
 }
 

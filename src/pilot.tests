@@ -19,8 +19,8 @@ test "a dive keeps the chosen part in view" (columns: u8, rows: u8) {
   grid = Grid.new(1 + columns % 60, 1 + rows % 20)
   for part in survey(Drawing.new(Place.home(), grid).picture, 0) {
     move = dive_toward(part, grid)
-    expect (part.right - move.right).abs() <= grid.width / 8 + 1
-    expect (part.down - move.down).abs() <= grid.height / 8 + 1
+    expect (part.right - move.right).abs() <= grid.width / 4 + 1
+    expect (part.down - move.down).abs() <= grid.height / 4 + 1
   }
 }
 

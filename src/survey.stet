@@ -12,7 +12,7 @@ const shades_per_color = 3.0
 // Escape times only change this much per sample within a few samples of the set.
 const edge_contrast = 0.5
 
-// A part's middle, in pixels from the center of the view. A variety of 0 means featureless.
+// A part's middle, in samples from the center of the view. A variety of 0 means featureless.
 pub data Part { right: Int, down: Int, variety: Size }
 
 type Pixel { shade: Int?, is_edge: Bool }
@@ -34,8 +34,8 @@ pub fn survey(picture: Picture, allowance: Size) -> List<Part> {
       var covered = List<Pixel>()
       for y in top..bottom { covered.extend(pixels[y * width + left..y * width + right]) }
       parts.push(Part {
-        right: (left + right) / 2 - width / 2,
-        down: (top + bottom) / 2 - height / 2,
+        right: ((left + right) / 2 - width / 2) * samples_per_pixel,
+        down: ((top + bottom) / 2 - height / 2) * samples_per_pixel,
         variety: variety(covered),
       })
     }

@@ -32,6 +32,6 @@ test "a patch of many shades beats one of two, wherever it is" {
   }
 
   best = survey(picture, 1000).max_by(part => part.variety) else panic("there are parts")
-  expect (2 * best.right + 40 - (left + 6)).abs() <= 3
-  expect (2 * best.down + 24 - (top + 6)).abs() <= 3
+  expect (best.right + 40 - (left + 6)).abs() <= 3
+  expect (best.down + 24 - (top + 6)).abs() <= 3
 }

@@ -3,7 +3,7 @@ import extra/term_ui as ui
 import extra/tui { Frame, Key, MouseEvent, Style }
 import ./app { App }
 import ./drawing { Drawing }
-import ./grid { Cells }
+import ./grid { Cells, samples_per_pixel }
 import ./image { Image }
 import ./movement { Move }
 import ./palette { Color }
@@ -90,7 +90,9 @@ fn steering_keys(edit app: App) {
 // A click dives into that spot, and the wheel zooms while the spot stays under the pointer. Returns
 // whether the event was one of those.
 fn steer_by_mouse(edit app: App, mouse: MouseEvent) -> Bool {
-  (right, down) = (mouse.column - app.image.width / 2, 2 * mouse.row - app.image.height / 2)
+  // These are even, so the wheel can halve them exactly.
+  right = (mouse.column - app.image.width / 2) * samples_per_pixel
+  down = (2 * mouse.row - app.image.height / 2) * samples_per_pixel
   match mouse.act {
     :press(:left) => app.steer(Move { right, down, levels: 1 })
     :scroll_up => app.steer(Move { right: right / 2, down: down / 2, levels: 1 })
