@@ -1,5 +1,6 @@
 import system { FakeDisk }
 import ./app { slice_gap }
+import ./glide { frame_time }
 import ./grid { Grid }
 import ./helpers { deeper_copy, place_near }
 
@@ -212,6 +213,16 @@ test "the autopilot glides, with a new frame about 30 times a second" {
 
   _ = rig.wait(1, gap: 33ms)
   expect rig.app.place.depth == 2
+}
+
+test "a click during a glide goes to the spot that's on the screen" {
+  var rig = Rig.new()
+  whole_set = rig.wait(20).runs()[11]
+  _ = rig.press("a")
+
+  // The autopilot has set off, but the picture has yet to move.
+  expect rig.wait(1, gap: frame_time).runs()[11] == whole_set and rig.app.place.depth == 1
+  expect rig.press("\x1b[<0;51;12M").contains("-0.1818 +0.0000i")
 }
 
 test "? lists the keys" {
