@@ -1,6 +1,6 @@
 import system { FakeDisk }
 import ./app { slice_gap }
-import ./glide { frame_time }
+import ./glide { frame_count, frame_time }
 import ./grid { Grid }
 import ./helpers { deeper_copy, place_near }
 
@@ -122,6 +122,43 @@ test "the mouse acts on the very cell that it points at" (
   var rig = Rig.new((columns, rows))
   rig.app.jump_to(place_near("0.0", "1.0", 12))
   rig.expect_aim(gesture, cell, Region.of(rig.app.place, rig.app.grid()), slack: 0.0)
+}
+
+// A steady zoom around a point that stays put, so the center moves in step with the spacing.
+fn Region.toward(self, to: Region, share: F64) -> Region {
+  spacing = @spacing * (to.spacing / @spacing).pow(share)
+  way = (spacing - @spacing) / (to.spacing - @spacing)
+  Region { re: @re + (to.re - @re) * way, im: @im + (to.im - @im) * way, spacing }
+}
+
+type Legs = Int where 1 <= it <= 3
+type FrameNumber = Int where 0 <= it < frame_count
+
+test "the mouse acts on what's on the screen, at any moment of a glide" (
+  is_backing_out: Bool,
+  legs: Legs,
+  frame: FrameNumber,
+  is_stopped_first: Bool,
+  gesture: Gesture,
+  cell: (u8, u8),
+) {
+  var rig = Rig.new((25, 9))
+  rig.app.jump_to(place_near(if is_backing_out { "0.6" } else { "0.0" }, "1.0", 12))
+  rig.app.start_autopilot(1)
+  var from = rig.app.place
+  for _ in 0..legs {
+    from = rig.app.place
+    while rig.app.place == from { _ = rig.wait(1, gap: 1s) }
+  }
+
+  expect (rig.app.place.depth < from.depth) == is_backing_out
+  _ = rig.wait(1, gap: frame_time * frame)
+  if is_stopped_first { _ = rig.press("a") }
+
+  // The new center has to be a sample of the view that's being glided to.
+  to = Region.of(rig.app.place, rig.app.grid())
+  seen = Region.of(from, rig.app.grid()).toward(to, F64(frame) / F64(frame_count))
+  rig.expect_aim(gesture, cell, seen, slack: to.spacing / 2.0)
 }
 
 test "the arithmetic changes on the way down" {
