@@ -32,5 +32,6 @@
 - The autopilot waits a few seconds for a sharp picture, and then goes by what can be seen.
 - The autopilot's route is partly drawn by lot. It moves to the next colors every 40 levels.
 - While the autopilot glides, the status line and a new bookmark have the view that it's gliding to.
+  Keys and the mouse move on from that view's depth, but the mouse aims at what's on the screen.
 - Bookmarks are listed newest first, with their date in UTC. To remove one, edit the file.
 - A file that doesn't hold bookmarks, even an empty one, is reported and never overwritten.

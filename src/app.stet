@@ -97,6 +97,12 @@ pub fn App.shown(self) -> read Image {
   if @glide is some(under_way) { under_way.shown } else { @image }
 }
 
+// Returns which sample of the viewer's place is shown at this point of the screen. Both are counted
+// from the center, and they differ during a glide.
+pub fn App.sample_shown_at(self, right: Int, down: Int) -> (Int, Int) {
+  if @glide is some(under_way) { under_way.sample_shown_at(right, down) } else { (right, down) }
+}
+
 // Returns how soon to call `work`, or none if there's nothing to do.
 pub fn App.next_work(self) -> Duration? {
   if not @drawing.is_done { return slice_gap }

@@ -29,5 +29,17 @@ pub fn Glide.update(edit self, to: Image, now: Duration) {
   if frame == @frame { return }
 
   @frame = frame
-  @shown = @from.part_way(to, @move, F64(frame) / F64(frame_count))
+  @shown = @from.part_way(to, @move, @share())
+}
+
+fn Glide.share(self) -> F64 { F64(@frame) / F64(frame_count) }
+
+// Returns the sample of the new view that's nearest to what's shown at this point of the screen.
+pub fn Glide.sample_shown_at(self, right: Int, down: Int) -> (Int, Int) {
+  (x, y) = @move.midway(@share()).in_new_view(F64(right), F64(down))
+  (nearest(x), nearest(y))
+}
+
+fn nearest(samples: F64) -> Int {
+  samples.round().to_int() else panic("a glide covers a few screens")
 }

@@ -8,6 +8,9 @@ import ./picture { Picture, first_stride }
 // `blur` is the distance between the samples that the color came from.
 type Pixel { color: Color, blur: Size }
 
+// Distances from the center are in samples, as a move's are.
+const pixel_size = F64(samples_per_pixel)
+
 const blank_pixel = Pixel { color: black, blur: first_stride }
 
 pub type Image { pub readonly width: Size, pub readonly height: Size, pixels: List<Pixel> }
@@ -55,29 +58,23 @@ fn average(picture: Picture, x: Int, y: Int, exposure: Exposure, palette: Palett
   mean
 }
 
-fn shift_in_pixels(move: Move) -> (F64, F64) {
-  (F64(move.right) / F64(samples_per_pixel), F64(move.down) / F64(samples_per_pixel))
-}
-
 // Returns this image as it looks after the move.
 pub fn Image.after(self, move: Move) -> Image {
   zoom = 1.0.ldexp(move.levels)
-  (right, down) = shift_in_pixels(move)
   @redrawn((x, y) => {
-    pixel = @pixel_near(right + x / zoom, down + y / zoom) else return blank_pixel
+    pixel =
+      @pixel_near(F64(move.right) + x / zoom, F64(move.down) + y / zoom) else return blank_pixel
     Pixel { ..pixel, blur: min(pixel.blur << max(move.levels, 0), first_stride) }
   })
 }
 
 // Returns what's seen when this share of a move is done. `to` is the image at its end, which fades
-// in. The zoom is steady, and around the one point that stays where it is on the screen.
+// in.
 pub fn Image.part_way(self, to: Image, move: Move, share: F64) -> Image {
-  (zoom, full_zoom) = ((F64(move.levels) * share).exp2(), 1.0.ldexp(move.levels))
-  traveled = if move.levels == 0 { share } else { (1.0 - 1.0 / zoom) / (1.0 - 1.0 / full_zoom) }
-  (right, down) = shift_in_pixels(move)
+  midway = move.midway(share)
   @redrawn((x, y) => {
-    (old_x, old_y) = (right * traveled + x / zoom, down * traveled + y / zoom)
-    (new_x, new_y) = ((old_x - right) * full_zoom, (old_y - down) * full_zoom)
+    (old_x, old_y) = midway.in_old_view(x, y)
+    (new_x, new_y) = midway.in_new_view(x, y)
     later = to.pixel_near(new_x, new_y) else return @pixel_near(old_x, old_y) else blank_pixel
     earlier = @pixel_near(old_x, old_y) else return later
 
@@ -93,7 +90,8 @@ pub fn Image.part_way(self, to: Image, move: Move, share: F64) -> Image {
 
 // This is 1 at the center, and falls to just above 0 where `pixel_near` stops.
 fn Image.inwardness(self, across: F64, down: F64) -> F64 {
-  1.0 - max(across.abs() / (F64(@width) / 2.0 + 1.0), down.abs() / (F64(@height) / 2.0 + 1.0))
+  (x, y) = (across.abs() / pixel_size, down.abs() / pixel_size)
+  1.0 - max(x / (F64(@width) / 2.0 + 1.0), y / (F64(@height) / 2.0 + 1.0))
 }
 
 // The view's center is on a sample, and a pixel's middle is between two of those.
@@ -102,14 +100,17 @@ fn Image.center(self) -> (F64, F64) { (F64(@width) / 2.0 - 0.25, F64(@height) / 
 // Returns an image of the same size. `pixel_at` is given each pixel's distance from the center.
 fn Image.redrawn(self, pixel_at: fn(F64, F64) -> Pixel) -> Image {
   (x, y) = @center()
-  pixels = List.filled_by(@pixels.size, n => pixel_at(F64(n % @width) - x, F64(n / @width) - y))
+  pixels = List.filled_by(@pixels.size, n => {
+    pixel_at((F64(n % @width) - x) * pixel_size, (F64(n / @width) - y) * pixel_size)
+  })
+
   Image { width: @width, height: @height, pixels }
 }
 
 // Blends the four pixels around the point that's this far from the center. Within a pixel of the
 // edge, the edge is repeated, and beyond that there's none.
 fn Image.pixel_near(self, across: F64, down: F64) -> Pixel? {
-  (x, y) = (@center().0 + across, @center().1 + down)
+  (x, y) = (@center().0 + across / pixel_size, @center().1 + down / pixel_size)
   if not (-1.0 < x < F64(@width) and -1.0 < y < F64(@height)) { return none }
 
   (left, right) = (x.to_int_clamped(0, @width - 1), x.ceil().to_int_clamped(0, @width - 1))

@@ -23,3 +23,24 @@ pub fn Move.destination(self, from: Place, grid: Grid) -> Place? {
   center = try from.moved(Offset { re: @right * grid.pitch, im: -@down * grid.pitch })
   center.at_depth(depth)
 }
+
+// What the screen covers while a move is under way. The zoom is steady, and around the one point
+// that stays where it is on the screen.
+pub type Midway { move: Move, zoom: F64, full_zoom: F64, traveled: F64 }
+
+// `share` is how much of the move is done.
+pub fn Move.midway(self, share: F64) -> Midway {
+  (zoom, full_zoom) = ((F64(@levels) * share).exp2(), 1.0.ldexp(@levels))
+  traveled = if @levels == 0 { share } else { (1.0 - 1.0 / zoom) / (1.0 - 1.0 / full_zoom) }
+  Midway { move: self, zoom, full_zoom, traveled }
+}
+
+// These two say where a point on the screen is in each view. All are in samples from the center.
+pub fn Midway.in_old_view(self, x: F64, y: F64) -> (F64, F64) {
+  (F64(@move.right) * @traveled + x / @zoom, F64(@move.down) * @traveled + y / @zoom)
+}
+
+pub fn Midway.in_new_view(self, x: F64, y: F64) -> (F64, F64) {
+  (old_x, old_y) = @in_old_view(x, y)
+  ((old_x - F64(@move.right)) * @full_zoom, (old_y - F64(@move.down)) * @full_zoom)
+}

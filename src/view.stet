@@ -93,10 +93,11 @@ fn steer_by_mouse(edit app: App, mouse: MouseEvent) -> Bool {
   // These are even, so the wheel can halve them exactly.
   right = (mouse.column - app.image.width / 2) * samples_per_pixel
   down = (2 * mouse.row - app.image.height / 2) * samples_per_pixel
+  (x, y) = app.sample_shown_at(right, down)
   match mouse.act {
-    :press(:left) => app.steer(Move { right, down, levels: 1 })
-    :scroll_up => app.steer(Move { right: right / 2, down: down / 2, levels: 1 })
-    :scroll_down => app.steer(Move { right: -right, down: -down, levels: -1 })
+    :press(:left) => app.steer(Move { right: x, down: y, levels: 1 })
+    :scroll_up => app.steer(Move { right: x - right / 2, down: y - down / 2, levels: 1 })
+    :scroll_down => app.steer(Move { right: x - 2 * right, down: y - 2 * down, levels: -1 })
     else => return false
   }
 
