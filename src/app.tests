@@ -127,6 +127,17 @@ test "the autopilot stops if a screen one pixel wide leads it off the edge" {
   expect not app.is_on_autopilot() and app.notice.contains("nothing more")
 }
 
+test "the screen stays where it is when the autopilot's move is refused" {
+  var app = flying_from(Place.home(), size: (1, 50)), now = 0s
+  while app.is_on_autopilot() {
+    now = next_second()
+    app.work(now)
+  }
+
+  app.work(now + 500ms)
+  expect app.shown() == app.image
+}
+
 type Small = Int where 1 <= it <= 6
 type Step = Int where -2 <= it <= 2
 
