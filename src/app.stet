@@ -178,6 +178,12 @@ fn App.fly(edit self, now: Duration) {
     }
   }
 
+  // A glide only shows a move that was really made. The way home is just a fade.
+  claim if (old @glide) is none and @glide is some(started) {
+    started.move.destination(old @place, (old self).grid()) == @place
+      or (started.move == Move {} and @place == Place.home())
+  }
+
   edit pilot = @pilot else return
   course = pilot.decide(@drawing, @place.depth)
   move = match course {

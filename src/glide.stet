@@ -10,7 +10,7 @@ pub const frame_count = 28
 pub type Glide {
   pub readonly shown: Image,
   from: Image,
-  move: Move,
+  pub readonly move: Move,
   start: Duration,
   frame: Int = 0,
 }
