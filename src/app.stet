@@ -194,6 +194,10 @@ fn App.fly(edit self, now: Duration) {
 
   glide = Glide.new(@image, move, now)
   if course is :go_home { @arrive(Place.home(), Image.blank(@grid())) } else { @make_move(move) }
+
+  // A move that's refused stops the autopilot.
+  if not @is_on_autopilot() { return }
+
   @glide = glide
   if course is :dive(_) and @place.depth % levels_per_palette == 0 { @palette = @palette.next() }
 }
