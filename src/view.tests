@@ -217,6 +217,12 @@ test "closing the list of bookmarks stays put" {
   expect rig.app.place.depth == 1 and not rig.session.has_quit()
 }
 
+test "the oldest bookmark can be seen on a short terminal" {
+  var rig = Rig.new((80, 12))
+  _ = rig.press("{"b+".repeat(12)}o\x1b[F")
+  expect ui.highlighted_text(rig.frame()).contains("×1 ")
+}
+
 test "trouble with the file is shown, and the dive goes on" {
   var rig = Rig.new()
   Fs.free_bytes = 0
