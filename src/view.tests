@@ -1,5 +1,6 @@
 import system { FakeDisk }
 import ./app { slice_gap }
+import ./bookmarks { Bookmark }
 import ./glide { frame_count, frame_time }
 import ./grid { Grid }
 import ./helpers { deeper_copy, place_near }
@@ -221,6 +222,20 @@ test "the oldest bookmark can be seen on a short terminal" {
   var rig = Rig.new((80, 12))
   _ = rig.press("{"b+".repeat(12)}o\x1b[F")
   expect ui.highlighted_text(rig.frame()).contains("×1 ")
+}
+
+// The dialog's border takes two rows, so three is the least that can show a bookmark.
+test "each bookmark is highlighted on the screen in turn, however short the terminal is" {
+  places = List.filled_by(each(1, 5, 14), depth => Place.home().at_depth(depth))
+  var rig = Rig.new((40, each(3..=17)))
+  rig.panel = :bookmarks(places.map(place => Bookmark { saved: Moment.epoch(), place }), 0)
+  for place in places {
+    expect ui.highlighted_text(rig.frame()).contains(" {status.magnification(place)} ")
+    _ = rig.press("\x1b[B")
+  }
+
+  _ = rig.press("\r")
+  expect places.last() == rig.app.place
 }
 
 test "trouble with the file is shown, and the dive goes on" {
