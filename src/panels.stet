@@ -99,10 +99,12 @@ fn coordinates(title: Str, digits: Str) -> Bool {
 
 fn bookmark_list(saved: [Bookmark], edit selected: Size, edit app: App) -> Bool {
   var stays_open = true
-  ui.dialog("bookmarks", "Bookmarks", width: :fixed(70), () => {
-    rows: ui.Length = :fixed(min(saved.size, 12))
-    selected =
-      ui.list("saved", saved.size, selected, height: rows, n => ui.label(describe(saved[n])))
+
+  // The list fills what's left by the border and the hint. So on a short terminal it shrinks with
+  // the dialog, and can keep its selection in sight.
+  rows: ui.Length = :fixed(min(saved.size, 12) + 3)
+  ui.dialog("bookmarks", "Bookmarks", width: :fixed(70), height: rows, () => {
+    selected = ui.list("saved", saved.size, selected, n => ui.label(describe(saved[n])))
     ui.label("Enter go there  Esc close", style: Style { dim: true })
     if ui.is_pressed(:enter) {
       app.jump_to(saved[selected].place)
