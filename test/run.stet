@@ -1,5 +1,6 @@
 // Types into the built program, PROGRAM, on a terminal of its own, and checks what it draws.
 import exec
+import file_details
 import io
 import settings
 import tasks
@@ -68,6 +69,17 @@ fn bookmark_survives_a_restart() {
 
   places = saved_places()
   if places.size != 3 or places[1] != places[2] { panic("the place changed: {places}") }
+}
+
+// Nobody ever writes to this pipe, so reading it would wait for ever.
+fn a_pipe_is_refused() {
+  io.remove(bookmark_file)
+  file_details.make_pipe(bookmark_file, 0x180)
+  var run = Run.start()
+  run.press("o", "Can't read", patience: 10s)
+  run.press("b", "Not saved", patience: 10s)
+  run.quit()
+  io.remove(bookmark_file)
 }
 
 // A number of quarters as a bookmark has it, with words enough for this depth.
@@ -155,6 +167,7 @@ fn autopilot_leaves_the_stripe() {
 
 fn main() {
   bookmark_survives_a_restart()
+  a_pipe_is_refused()
   for view in slow_views { keys_interrupt(view) }
   autopilot_leaves_the_stripe()
 }
