@@ -34,4 +34,5 @@
 - While the autopilot glides, the status line and a new bookmark have the view that it's gliding to.
   Keys and the mouse move on from that view's depth, but the mouse aims at what's on the screen.
 - Bookmarks are listed newest first, with their date in UTC. To remove one, edit the file.
-- A file that doesn't hold bookmarks, even an empty one, is reported and never overwritten.
+- A file that doesn't hold bookmarks, even an empty one, is reported and never overwritten. So is a
+  pipe or a device, which isn't read.

@@ -1,4 +1,5 @@
 // The file of bookmarks. It holds every word of each coordinate, so nothing is rounded.
+import file_details
 import io
 import json { Json }
 import ./place { Place }
@@ -42,8 +43,12 @@ fn with_added(contents: [u8]?, bookmark: Bookmark) -> List<u8> {
 pub fn load(file: Path) -> List<Bookmark> {
   claim never uses files except [files.read]
 
-  contents = io.read(file) catch io.Error { reason: :missing, .. } { return [] }
-  parse(contents)
+  // A pipe or a terminal could keep a read waiting for ever, and the keys with it.
+  opened = file_details.open_regular_file(file) catch io.Error { reason: :missing, .. } {
+    return []
+  }
+
+  parse(opened.read_all())
 }
 
 pub fn add(file: Path, bookmark: Bookmark) {
