@@ -1,5 +1,16 @@
 # Notes
 
+## Open questions
+1. Should `b` during a glide save the view that's on the screen? It saves the one that's being glided
+   to. In a dive that's part of what you see, but in a retreat it may be many levels further out.
+2. Should the drawing give up sooner on a very slow view? Pressing `+` 20 times from the start keeps
+   every core busy for minutes, and a cusp can take hours. Keys still work. A lower limit on
+   iterations would end it sooner, but leave more of the shore black.
+3. Should an empty file count as having no bookmarks? One made by `touch` or `mktemp` can't be saved
+   to until it's removed. Accepting it would hide that a file had been emptied by accident.
+4. Should the program say so when it has no colors? With NO_COLOR set, the picture is just rows of
+   identical half blocks.
+
 ## Rules that must always hold
 1. A bookmark takes me back to exactly the same coordinates, however deep they are.
 2. Saving a bookmark never loses one that I already had.
@@ -14,7 +25,8 @@
 - The center stays within 3 of 0 on each axis, and zooming out stops at the first view.
 - Zooming out keeps the center's digits, so zooming in again returns to the same place.
 - A sample stands for its point only to the digits in use. So after zooming far out from a small copy
-  of the set, the one sample that's right on it may be colored.
+  of the set, the one sample that's right on it may be colored. And where the set is far finer than
+  a sample, rounding can change an escape time, as it does for about 1 in 100 on the autopilot's way.
 - A place covers at least the same region on any terminal, and a resize keeps the place.
 - The limit on iterations doubles, up to 8,388,608, while over 1 sample in 500 is undecided and the
   last doubling uncovered over 1 in 500, or at least half of all that has escaped, or nothing has
