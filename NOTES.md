@@ -1,25 +1,17 @@
 # Notes
 
-## Open questions
-1. Should `b` during a glide save the view that's on the screen? It saves the one that's being glided
-   to. In a dive that's part of what you see, but in a retreat it may be many levels further out.
-2. Should the drawing give up sooner on a very slow view? Pressing `+` 20 times from the start keeps
-   every core busy for minutes, and a cusp can take hours. Keys still work. A lower limit on
-   iterations would end it sooner, but leave more of the shore black.
-3. Should an empty file count as having no bookmarks? One made by `touch` or `mktemp` can't be saved
-   to until it's removed. Accepting it would hide that a file had been emptied by accident.
-4. Should the program say so when it has no colors? With NO_COLOR set, the picture is just rows of
-   identical half blocks.
-
 ## Rules that must always hold
 1. A bookmark takes me back to exactly the same coordinates, however deep they are.
-2. Saving a bookmark never loses one that I already had.
+2. Saving a bookmark never loses one that I already had. A file with anything in it is never
+   replaced, except by all of its bookmarks and then the new one.
 3. Neighboring cells never collapse onto the same number: the precision goes up first.
 4. What I see is the Mandelbrot set, whichever arithmetic drew it.
-5. A key always interrupts the drawing, however slow the view is.
+5. A key always interrupts the drawing, however slow the view is, and even after another has been
+   held. No press is lost.
 6. The autopilot heads for the most varied part of the view, and backs out of every featureless one.
    It dives again once there's something to see.
 7. The autopilot never dives from a view that's at least four fifths black.
+8. I'm never left with a blank picture for want of colors.
 
 ## Other rules
 - The center stays within 3 of 0 on each axis, and zooming out stops at the first view.
@@ -31,7 +23,8 @@
 - The limit on iterations doubles, up to 8,388,608, while over 1 sample in 500 is undecided and the
   last doubling uncovered over 1 in 500, or at least half of all that has escaped, or nothing has
   escaped. A point that hasn't escaped by then is black, like the set. A deep view that reaches the
-  highest limit takes about 300 MB.
+  highest limit takes about 300 MB. The drawing doesn't give up any sooner on a slow view, even if
+  it takes hours, since a right picture is worth the wait.
 - Colors are fitted to each view, so a point's color changes as the view does.
 - Keys are read between slices of work, which take some tens of milliseconds. A slice includes at
   least one whole fixed-point iteration, which takes tenths of a second by ×10³⁰⁰⁰⁰⁰.
@@ -43,8 +36,10 @@
 - Each featureless view makes the autopilot's next retreat a level longer, until it gets past them.
 - The autopilot waits a few seconds for a sharp picture, and then goes by what can be seen.
 - The autopilot's route is partly drawn by lot. It moves to the next colors every 40 levels.
-- While the autopilot glides, the status line and a new bookmark have the view that it's gliding to.
-  Keys and the mouse move on from that view's depth, but the mouse aims at what's on the screen.
+- On a terminal as small as 8 by 2 cells, the autopilot may go round in circles.
+- While the autopilot glides, the status line names the view that it's gliding to, and `b` saves
+  that view. Keys and the mouse move on from its depth, but the mouse aims at what's on the screen.
 - Bookmarks are listed newest first, with their date in UTC. To remove one, edit the file.
-- A file that doesn't hold bookmarks, even an empty one, is reported and never overwritten. So is a
-  pipe or a device, which isn't read.
+- A regular file of no bytes has no bookmarks. `o` says so and leaves it empty, and `b` saves into it.
+- Any other file that doesn't hold bookmarks, even one with only a newline, is reported and never
+  overwritten. So is a pipe or a device, which isn't read.
