@@ -1,3 +1,5 @@
+import file_details
+import io
 import system { FakeDisk }
 import ./app { slice_gap }
 import ./bookmarks { Bookmark }
@@ -16,9 +18,11 @@ fn Rig.new(size: (Int, Int) = (80, 24)) -> Rig {
   rig
 }
 
+const file: Path = "dive-bookmarks.json"
+
 fn Rig.frame(edit self) -> Frame {
   @session.render((edit provider) => with ui.View = edit provider {
-    show(edit @app, edit @panel, "marks.json")
+    show(edit @app, edit @panel, file)
   })
 }
 
@@ -242,8 +246,28 @@ test "trouble with the file is shown, and the dive goes on" {
   var rig = Rig.new()
   Fs.free_bytes = 0
   expect rig.press("b").contains("Not saved")
-  Fs.files["marks.json"] = copy "shopping list".bytes
+  Fs.files["dive-bookmarks.json"] = copy "shopping list".bytes
   expect rig.press("o").contains("Can't read") and rig.press("+").contains("×2 ")
+}
+
+// Returns the screen's last line afterward, which is where a notice goes.
+fn Rig.notice_after(edit self, keys: Str) -> Text {
+  @press(keys).lines().last() else panic("the screen has no rows")
+}
+
+test "80 columns show the whole reason why a file isn't bookmarks" {
+  var rig = Rig.new()
+  io.save(file, "shopping list")
+  expect rig.notice_after(each("b", "o")).contains("syntax error at byte 0")
+  expect io.read_text(file) == "shopping list"
+}
+
+test "80 columns show that the file is a pipe, and 200 name it just once" {
+  file_details.make_pipe(file, 0x180)
+  var narrow = Rig.new(), wide = Rig.new((200, 24))
+  key = each("b", "o")
+  expect narrow.notice_after(key).contains("it's a pipe")
+  expect wide.notice_after(key).count("dive-bookmarks.json") == 1
 }
 
 test "a starts the autopilot, and a, Esc or steering stops it" {
