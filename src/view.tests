@@ -270,6 +270,44 @@ test "80 columns show that the file is a pipe, and 200 name it just once" {
   expect wide.notice_after(key).count("dive-bookmarks.json") == 1
 }
 
+table Trouble | reason: Str {
+  pipe        | "it's a pipe, a socket or a device that can't be used here"
+  folder      | "it's a folder"
+  denied      | "access is denied"
+  full_disk   | "the disk is full"
+  not_json    | "must be JSON, but has a syntax error at byte 0"
+  cut_short   | "must be JSON, but ends too soon"
+  other_json  | "must be an object"
+  no_place    | `"bookmarks[0].place": is needed`
+}
+
+fn Trouble.cause(self) {
+  match self {
+    :pipe => file_details.make_pipe(file, 0x180)
+    :folder => io.make_folders(file)
+    :denied => Fs.denied = [file.display()]
+    :full_disk => Fs.free_bytes = 0
+    :not_json => io.save(file, "shopping list")
+    :cut_short => io.save(file, `{"bookmarks":[`)
+    :other_json => io.save(file, "[]")
+    :no_place => io.save(file, `{"bookmarks":[{"saved":"2027-01-01T00:00:00Z"}]}`)
+  }
+}
+
+test "any trouble with the file gives its whole reason, and then the name just once" {
+  (trouble, key) = (each(Trouble.all), each("b", "o"))
+  if trouble is :full_disk and key == "o" { return }  // A full disk can still be read.
+
+  trouble.cause()
+  var narrow = Rig.new((80, 3)), wide = Rig.new((200, 3))
+  expect narrow.notice_after(key).contains(trouble.reason)
+
+  notice = wide.notice_after(key)
+  expect notice.starts_with("Not saved") == (key == "b")
+  expect notice.count(file.display()) == 1
+  expect notice.cut_text(file.display()).0.contains(trouble.reason)
+}
+
 test "a starts the autopilot, and a, Esc or steering stops it" {
   var rig = Rig.new((40, 10))
   expect rig.press("a").contains("pilot  ×1 ")
