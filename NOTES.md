@@ -43,3 +43,5 @@
 - A regular file of no bytes has no bookmarks. `o` says so and leaves it empty, and `b` saves into it.
 - Any other file that doesn't hold bookmarks, even one with only a newline, is reported and never
   overwritten. So is a pipe or a device, which isn't read.
+- A failed save or read gives its reason first, and then the file's name just once, so a narrow
+  terminal cuts off the name first. A failed save begins `Not saved`.

@@ -1,4 +1,6 @@
 // The dialogs that open over the picture.
+import io
+import json
 import time
 import extra/term_ui as ui
 import extra/tui { Style }
@@ -18,7 +20,7 @@ pub fn save_bookmark(edit app: App, file: Path) {
   claim before bookmarks.add(_, bookmark) { bookmark.place == old app.place }
 
   bookmarks.add(file, Bookmark { saved: Clock.now(), place: app.place }) catch e {
-    app.notice = "Not saved, since {file.display()} can't be updated: {e}"
+    app.notice = "Not saved: {explain(file, () => fail e)}"
     return
   }
 
@@ -28,7 +30,7 @@ pub fn save_bookmark(edit app: App, file: Path) {
 // The file is read each time, since another copy of the program may have added to it.
 pub fn open_bookmarks(edit app: App, file: Path) -> Panel {
   saved = bookmarks.load(file) catch e {
-    app.notice = "Can't read {file.display()}: {e}"
+    app.notice = "Can't read: {explain(file, () => fail e)}"
     return :closed
   }
 
@@ -38,6 +40,19 @@ pub fn open_bookmarks(edit app: App, file: Path) -> Panel {
   }
 
   :bookmarks(saved.reversed(), 0)
+}
+
+// The name comes last, since a narrow terminal cuts off the end. `raise` fails with the trouble,
+// which is how a failure of either type can be passed.
+fn explain(file: Path, raise: fn() -> Text fails io.Error | json.Error) -> Text {
+  reason = raise() catch e {
+    match e {
+      io.Error(trouble) => "{trouble.reason}"  // Its full text has the name too.
+      json.Error(trouble) => "{trouble}"
+    }
+  }
+
+  "{reason} ({file.display()})"
 }
 
 // The digits are worked out just once, since there may be thousands, and so that they hold still
