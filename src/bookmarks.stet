@@ -22,7 +22,20 @@ fn parse(contents: [u8]?) -> List<Bookmark> {
     }
   }
 
+  // Nothing else is taken for bookmarks, apart from a file of no bytes, which has none.
+  claim if contents is some(text) and text.is_empty() { succeeds and result.is_empty() }
+  claim if contents is some(text) and not text.is_empty() and succeeds {
+    json.means_as_saved(json.unmarked(text), Shelf { bookmarks: result })
+  }
+
   text = contents else return []
+
+  // What was written means something, so it's never empty.
+  prove every shelf: Shelf {
+    if json.spells(text, shelf) { json.means_as_saved(text, shelf) }
+  }
+
+  if text.is_empty() { return [] }
   json.decode_saved<Shelf>(text).bookmarks
 }
 
@@ -36,6 +49,9 @@ fn with_added(contents: [u8]?, bookmark: Bookmark) -> List<u8> {
   claim if parse(contents) returns held {
     succeeds and json.spells(result, Shelf { bookmarks: held + [bookmark] })
   }
+
+  // Nothing at all is written for contents that can't be read.
+  claim if succeeds { parse(contents) returns _ }
 
   json.encode(Shelf { bookmarks: parse(contents) + [bookmark] }).into_bytes()
 }

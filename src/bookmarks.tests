@@ -11,6 +11,18 @@ fn at(place: Place) -> Bookmark { Bookmark { saved: Moment.epoch(), place } }
 
 test "there are none before the first is saved" { expect load(file) == [] }
 
+test "a file of no bytes has none, and stays empty until one is saved" {
+  io.save(file, "")
+  expect load(file) == [] and io.read_text(file) == ""
+  add(file, at(Place.home()))
+  expect load(file) == [at(Place.home())]
+}
+
+test "a device isn't taken for an empty file" {
+  expect load("/dev/null") fails io.Error { .. }
+  expect add("/dev/null", at(Place.home())) fails io.Error { .. }
+}
+
 test "bookmarks come back exactly, in order, at any depth" {
   places: List<Place> = [deeper_copy(1123), Place.home(), deeper_copy(1123).at_depth(100_000)]
   for place in places { add(file, at(place)) }
@@ -29,6 +41,11 @@ test "the file's format doesn't change" {
 test "a file that can't be read as bookmarks is reported and left alone" {
   damaged: Text = each(
     "shopping list",
+    "\n",
+    " ",
+    "\x00",
+    "\u{feff}",
+    "\{}",
     first_version.first_bytes(90),
     first_version.replace(`"depth":0`, `"depth":41`),
     first_version.replace(`"depth":0`, `"depth":-1`),
@@ -44,6 +61,7 @@ test "a file that can't be read as bookmarks is reported and left alone" {
 }
 
 test "several savers at once all keep their bookmarks" {
+  if each(false, true) { io.save(file, "") }
   _ = tasks.map([1, 2, 3], depth => add(file, at(Place.home().at_depth(depth))))
   expect load(file).map(bookmark => bookmark.place.depth).sorted() == [1, 2, 3]
 }

@@ -250,9 +250,24 @@ test "trouble with the file is shown, and the dive goes on" {
   expect rig.press("o").contains("Can't read") and rig.press("+").contains("×2 ")
 }
 
+test "a file of no bytes has no bookmarks, and can be saved to" {
+  var rig = Rig.new()
+  io.save(file, "")
+  expect rig.press("o").contains("There are no bookmarks yet.") and io.read_text(file) == ""
+  expect rig.press("+bo").contains("Bookmarks")
+  expect rig.panel is :bookmarks([only], _) and only.place == Place.home().at_depth(1)
+  expect ui.highlighted_text(rig.frame()).contains(" ×2 ")
+}
+
 // Returns the screen's last line afterward, which is where a notice goes.
 fn Rig.notice_after(edit self, keys: Str) -> Text {
   @press(keys).lines().last() else panic("the screen has no rows")
+}
+
+test "a file with only a newline is left alone" {
+  var rig = Rig.new()
+  io.save(file, "\n")
+  expect rig.notice_after("b").starts_with("Not saved") and io.read_text(file) == "\n"
 }
 
 test "80 columns show the whole reason why a file isn't bookmarks" {
