@@ -3,7 +3,7 @@ import sockets { FakeSignals }
 import system { FakeDisk, FakeEnv, FakeLog, FakeStdin, FakeStdout }
 import unix { FakeTerminal }
 
-with Env = FakeEnv.new(),
+with Env = FakeEnv { vars: Map.of_pairs([("TERM", "xterm")]) },
   Fs, Disk, FileInfo, FileControl = FakeDisk.new(),
   Log = FakeLog.new(),
   Signals = FakeSignals.new(),
@@ -45,4 +45,22 @@ test "the terminal is put back after SIGTERM" {
 test "it says so if there's no terminal" {
   Terminal.attached = false
   expect main() == 1 and Log.lines.any(line => line.contains("can't use the terminal"))
+}
+
+test "without colors it says so, and leaves the screen alone" {
+  run_as_written()  // If it did start and the q were lost, it would rightly keep running.
+  (name, value) = each(("NO_COLOR", "1"), ("TERM", "dumb"))
+  Env.vars[name] = value
+  Stdin.after(1s, "bq")
+  expect main() == 1 and Stdout.out.is_empty() and Fs.files.is_empty()
+  expect Log.lines is [line]
+    and line.starts_with("dive: needs a terminal with colors")
+    and line.contains("NO_COLOR")
+    and line.contains("TERM")
+}
+
+test "without colors, having no terminal is still what's reported" {
+  Env.vars["NO_COLOR"] = "1"
+  if each(true, false) { Terminal.attached = false } else { Terminal.has_piped_output = true }
+  expect main() == 1 and Log.lines is [line] and line.contains("can't use the terminal")
 }

@@ -2,24 +2,36 @@
 import exec
 import file_details
 import io
-import settings
 import tasks
 import extra/tui
 
 // `screen` is a terminal emulator, which plays the program's output.
 type Run { child: exec.Child, screen: tui.Pane }
 
-fn Run.start(columns: u16 = 160, rows: u16 = 50) -> Run {
-  program = settings.program("PROGRAM") else panic("PROGRAM isn't set")
+fn program() -> Setting { Env.get("PROGRAM") else panic("PROGRAM isn't set") }
+
+// The terminal has 24-bit color, whatever the one that runs the tests has.
+fn start_on_terminal(command: Command, size: (u16, u16), no_color: Setting = "") -> exec.Child {
   options = exec.Start {
     input: :terminal,
     output: :terminal,
-    rows,
-    columns,
+    error: :terminal,
+    rows: size.1,
+    columns: size.0,
+    settings: [
+      exec.EnvVar { name: "TERM", value: "xterm-256color" },
+      exec.EnvVar { name: "COLORTERM", value: "truecolor" },
+      exec.EnvVar { name: "NO_COLOR", value: no_color },
+    ],
     input_permit: exec.any_input(),
   }
 
-  :started(child) = exec.start(program, options) else panic("it didn't start")
+  :started(child) = exec.start(command, options) else panic("it didn't start")
+  child
+}
+
+fn Run.start(columns: u16 = 160, rows: u16 = 50) -> Run {
+  child = start_on_terminal("{program()}", (columns, rows))
   var run = Run { child, screen: tui.Pane.new(columns, rows, 0) }
   run.press("", "sharp  ×1 ")
   run
@@ -80,6 +92,32 @@ fn a_pipe_is_refused() {
   run.press("b", "Not saved", patience: 10s)
   run.quit()
   io.remove(bookmark_file)
+}
+
+// Expects it to end by itself with this code, and returns all that it wrote.
+fn output_without_colors(command: Command, code: Int) -> Text {
+  child = start_on_terminal(command, (80, 24), no_color: "1")
+  terminal = Exec.stream(child, :input) else panic("it has no terminal")
+  var output = List<u8>()
+  while tasks.limit_waits(10s, () => terminal.next()) is some(bytes) { output.extend(bytes) }
+  if not (exec.wait_for_end(child) is :exited(ended) and ended == code) {
+    panic("it didn't end with {code}")
+  }
+
+  output.utf8_lossy()
+}
+
+fn colors_are_needed_only_to_draw() {
+  refusal = output_without_colors("{program()}", 1)
+  if not refusal.starts_with("dive: needs a terminal with colors") or refusal.lines().size != 1 {
+    panic("it said {refusal}")
+  }
+
+  help = output_without_colors("{program()} --help", 0)
+  if not help.contains("usage: dive") { panic("it said {help}") }
+
+  complaint = output_without_colors("{program()} --nonsense", 2)
+  if not complaint.contains("--nonsense") { panic("it said {complaint}") }
 }
 
 // A number of quarters as a bookmark has it, with words enough for this depth.
@@ -168,6 +206,7 @@ fn autopilot_leaves_the_stripe() {
 fn main() {
   bookmark_survives_a_restart()
   a_pipe_is_refused()
+  colors_are_needed_only_to_draw()
   for view in slow_views { keys_interrupt(view) }
   autopilot_leaves_the_stripe()
 }
