@@ -2,6 +2,7 @@
 import sockets { FakeSignals }
 import system { FakeDisk, FakeEnv, FakeLog, FakeStdin, FakeStdout }
 import unix { FakeTerminal }
+import extra/tui
 
 with Env = FakeEnv { vars: Map.of_pairs([("TERM", "xterm")]) },
   Fs, Disk, FileInfo, FileControl = FakeDisk.new(),
@@ -63,4 +64,43 @@ test "without colors, having no terminal is still what's reported" {
   Env.vars["NO_COLOR"] = "1"
   if each(true, false) { Terminal.attached = false } else { Terminal.has_piped_output = true }
   expect main() == 1 and Log.lines is [line] and line.contains("can't use the terminal")
+}
+
+// Counts the colors of the half blocks that a terminal would show, just before it's put back.
+fn colors_shown() -> Size {
+  var screen = tui.Pane.new(80, 24, 0), backgrounds = List<tui.Color>()
+  _ = screen.push(Stdout.out.cut_bytes("\x1b[?1049l").0)
+  for row in screen.frame(0).runs() {
+    for run in row {
+      if run.text.contains("▀") { backgrounds.push_unique(run.style.background) }
+    }
+  }
+
+  backgrounds.size
+}
+
+fn each_setting(name: Str, values: [Str]) -> Text {
+  Env.vars.retain((other, _) => other != name)
+  value = values.get(each(0..=values.size)) else return ""  // The last choice leaves it unset.
+  Env.vars[name] = value
+  value
+}
+
+test "in any environment, it shows a picture in color or says that it can't" {
+  run_as_written()  // If the q were lost, the program would rightly keep running.
+  no_color = each_setting("NO_COLOR", ["", "0", "1"])
+  term = each_setting("TERM", ["", "dumb", "linux", "xterm", "xterm-256color"])
+  _ = each_setting("COLORTERM", ["truecolor"])
+  Stdin.after(1s, "q")
+  code = main()
+  if code == 0 {
+    expect colors_shown() >= 4
+  } else {
+    expect code == 1
+      and Stdout.out.is_empty()
+      and Log.lines is [line]
+      and line.starts_with("dive: needs a terminal with colors")
+  }
+
+  if no_color == "" and term != "" and term != "dumb" { expect code == 0 }
 }
