@@ -39,8 +39,17 @@ fn run_on_screen(bookmark_file: Path) -> ui.Ending {
   ending
 }
 
+// If there's no terminal at all, that's for `terminal.full_screen` to report.
+fn is_terminal_without_colors() -> Bool {
+  Terminal.is_terminal(:output) and terminal.palette(:output) is :plain | :no_color
+}
+
 fn main() -> u8 {
   options = cli.read<Options>("dive") catch e { return cli.report(e) }
+  if is_terminal_without_colors() {
+    return io.report(1, "dive: needs a terminal with colors, so check NO_COLOR and TERM")
+  }
+
   bookmark_file: Path = options.file?.path() else "dive-bookmarks.json"
   ending = run_on_screen(bookmark_file) catch e {
     return io.report(1, "dive: can't use the terminal: {e}")
