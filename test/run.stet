@@ -4,31 +4,10 @@ import file_details
 import io
 import tasks
 import extra/tui
+import ./launch { program, start_on_terminal }
 
 // `screen` is a terminal emulator, which plays the program's output.
 type Run { child: exec.Child, screen: tui.Pane }
-
-fn program() -> Setting { Env.get("PROGRAM") else panic("PROGRAM isn't set") }
-
-// The terminal has 24-bit color, whatever the one that runs the tests has.
-fn start_on_terminal(command: Command, size: (u16, u16), no_color: Setting = "") -> exec.Child {
-  options = exec.Start {
-    input: :terminal,
-    output: :terminal,
-    error: :terminal,
-    rows: size.1,
-    columns: size.0,
-    settings: [
-      exec.EnvVar { name: "TERM", value: "xterm-256color" },
-      exec.EnvVar { name: "COLORTERM", value: "truecolor" },
-      exec.EnvVar { name: "NO_COLOR", value: no_color },
-    ],
-    input_permit: exec.any_input(),
-  }
-
-  :started(child) = exec.start(command, options) else panic("it didn't start")
-  child
-}
 
 fn Run.start(columns: u16 = 160, rows: u16 = 50) -> Run {
   child = start_on_terminal("{program()}", (columns, rows))
