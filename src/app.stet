@@ -64,14 +64,22 @@ fn App.make_move(edit self, move: Move) {
   @arrive(place, @image.after(move))
 }
 
+// Keys can come faster than a large image can be made or colored, so a key mustn't do either.
+spec fn leaves_pixels_alone() -> Bool {
+  Image.blank never called and Image.after never called and Image.develop never called
+}
+
 pub fn App.jump_to(edit self, place: Place) {
   claim @place == place and @grid() == (old self).grid()
+  claim leaves_pixels_alone()
 
   @stop_autopilot()
   @arrive(place, Image.blank(@grid()))
 }
 
 pub fn App.steer(edit self, move: Move) {
+  claim leaves_pixels_alone()
+
   @stop_autopilot()
   @make_move(move)
 }
@@ -83,6 +91,8 @@ pub fn App.pan(edit self, right: Int, down: Int) {
 }
 
 pub fn App.next_palette(edit self) {
+  claim leaves_pixels_alone()
+
   @palette = @palette.next()
   @image = Image.blank(@grid())
   @image.develop(@drawing.picture, @palette)

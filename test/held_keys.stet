@@ -51,7 +51,35 @@ fn hold(keys: Str, depth: Size) {
   if saved.count(`"place"`) != 1 or not saved.contains(place) { panic("it saved {saved}") }
 }
 
+// Every key and gesture, by itself or in a dialog, as what comes first, what's repeated, and what
+// then leaves `b` free to act. `b` itself is left out, since it goes at the speed of the disk.
+const repeats: List<(Text, Text, Text)> = [
+  ("", "+=", ""),
+  ("", "+-", ""),
+  ("", "_", ""),
+  ("", "hjlk", ""),
+  ("", "\x1b[A\x1b[B\x1b[C\x1b[D", ""),
+  ("", "0\x1b[H", ""),
+  ("", "p", ""),
+  ("", "a ", ""),
+  ("", "cc??", ""),
+  ("", "o", ""),
+  ("", "x\t\r", ""),
+  ("", "\x1b", "xx"),
+  ("", "\x1b[<64;400;100M", ""),
+  ("", "\x1b[<0;481;135M\x1b[<32;482;135M\x1b[<0;482;135m", ""),
+  ("", "\x1b[<64;400;270M", ""),
+  ("?", "\x1b[B", "?"),
+  ("bo", "\x1b[B\x1b[A", "\r"),
+]
+
 fn main() {
   hold("+".repeat(150), depth: 150)
   hold("lllllhhhhh".repeat(15), depth: 0)
+
+  // A key that's held for long enough outruns any work that each press does on the whole screen.
+  // Sending many at once shows that without the wait.
+  for (first, repeated, last) in repeats {
+    _ = type_and_quit(["{first}{repeated.repeat(100)}{last}"], gap: 0s)
+  }
 }
