@@ -14,12 +14,26 @@ pub const slice_gap = 1ms
 // A long dive would look much the same throughout in one set of colors.
 const levels_per_palette = 40
 
+// What the image has yet to catch up with. After a jump or a change of colors, it's `useless`.
+type Lag = up_to_date | behind(List<Move>) | useless
+
+// `move` is none for a jump.
+fn Lag.after(take self, move: Move?) -> Lag {
+  step = move else return :useless
+  match take self {
+    :up_to_date => :behind([step])
+    :behind(moves) => :behind(moves + [step])
+    :useless => :useless
+  }
+}
+
 // `notice` is a message to show for a moment.
 pub type App {
   pub readonly place: Place,
   pub readonly drawing: Drawing,
   pub readonly image: Image,
   pub notice: Text = "",
+  lag: Lag = :up_to_date,
   palette: Palette = :ocean,
   pilot: Pilot? = none,
   glide: Glide? = none,
@@ -44,15 +58,28 @@ pub fn App.fit(edit self, columns: Cells, rows: Cells) {
 
   @drawing = Drawing.new(@place, grid)
   @image = Image.blank(grid)
+  @lag = :up_to_date
   @glide = none
 }
 
-// Whatever was being drawn is abandoned. `image` is shown until there's something better.
-fn App.arrive(edit self, take place: Place, take image: Image) {
+// Whatever was being drawn is abandoned. `move` is the way there, or none for a jump.
+fn App.arrive(edit self, take place: Place, move: Move?) {
   @drawing = Drawing.new(place, @grid())
-  @image = image
+  @lag = @lag.after(move)
   @place = place
   @glide = none
+}
+
+// Brings the image up to date, in one go however many keys it has missed.
+pub fn App.catch_up(edit self) {
+  match replace(edit @lag, :up_to_date) {
+    :up_to_date => {}
+    :behind(moves) => @image = @image.after(moves)
+    :useless => {
+      @image = Image.blank(@grid())
+      @image.develop(@drawing.picture, @palette)
+    }
+  }
 }
 
 fn App.make_move(edit self, move: Move) {
@@ -61,7 +88,7 @@ fn App.make_move(edit self, move: Move) {
     return @stop_autopilot()
   }
 
-  @arrive(place, @image.after(move))
+  @arrive(place, move)
 }
 
 // Keys can come faster than a large image can be made or colored, so a key mustn't do either.
@@ -74,7 +101,7 @@ pub fn App.jump_to(edit self, place: Place) {
   claim leaves_pixels_alone()
 
   @stop_autopilot()
-  @arrive(place, Image.blank(@grid()))
+  @arrive(place, none)
 }
 
 pub fn App.steer(edit self, move: Move) {
@@ -94,8 +121,7 @@ pub fn App.next_palette(edit self) {
   claim leaves_pixels_alone()
 
   @palette = @palette.next()
-  @image = Image.blank(@grid())
-  @image.develop(@drawing.picture, @palette)
+  @lag = :useless
   @notice = "Colors: {@palette.name}"
 }
 
@@ -115,7 +141,7 @@ pub fn App.sample_shown_at(self, right: Int, down: Int) -> (Int, Int) {
 
 // Returns how soon to call `work`, or none if there's nothing to do.
 pub fn App.next_work(self) -> Duration? {
-  if not @drawing.is_done { return slice_gap }
+  if not @drawing.is_done or @lag is not :up_to_date { return slice_gap }
   if @glide is not none or @is_on_autopilot() { frame_time } else { none }
 }
 
@@ -165,6 +191,7 @@ pub fn App.work(edit self, now: Duration, fuel: Size = slice_fuel) {
     @place == old @place and @is_on_autopilot() == (old self).is_on_autopilot()
   }
 
+  @catch_up()
   if @glide is some(last) and last.is_over(now) { @glide = none }
   if @glide is none and has_seen_enough(@drawing, @place.depth) { @fly(now) }
   if not @drawing.is_done {
@@ -203,11 +230,12 @@ fn App.fly(edit self, now: Duration) {
   }
 
   glide = Glide.new(@image, move, now)
-  if course is :go_home { @arrive(Place.home(), Image.blank(@grid())) } else { @make_move(move) }
+  if course is :go_home { @arrive(Place.home(), none) } else { @make_move(move) }
 
   // A move that's refused stops the autopilot.
   if not @is_on_autopilot() { return }
 
+  @catch_up()
   @glide = glide
   if course is :dive(_) and @place.depth % levels_per_palette == 0 { @palette = @palette.next() }
 }

@@ -58,13 +58,20 @@ fn average(picture: Picture, x: Int, y: Int, exposure: Exposure, palette: Palett
   mean
 }
 
-// Returns this image as it looks after the move.
-pub fn Image.after(self, move: Move) -> Image {
-  zoom = 1.0.ldexp(move.levels)
+// Returns this image as it looks after these moves. It's redrawn just once, however many there are.
+pub fn Image.after(self, moves: [Move]) -> Image {
+  var right = 0.0, down = 0.0, levels = 0
+  for move in moves {
+    right += F64(move.right).ldexp(-levels)
+    down += F64(move.down).ldexp(-levels)
+    levels += move.levels
+  }
+
+  zoom = 1.0.ldexp(levels)
+  stretch = zoom.to_int_clamped(1, first_stride)
   @redrawn((x, y) => {
-    pixel =
-      @pixel_near(F64(move.right) + x / zoom, F64(move.down) + y / zoom) else return blank_pixel
-    Pixel { ..pixel, blur: min(pixel.blur << max(move.levels, 0), first_stride) }
+    pixel = @pixel_near(right + x / zoom, down + y / zoom) else return blank_pixel
+    Pixel { ..pixel, blur: min(pixel.blur * stretch, first_stride) }
   })
 }
 

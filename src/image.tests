@@ -22,7 +22,7 @@ test "a deep view gets as wide a range of colors as a shallow one" {
 
 test "a pan shifts the old pixels, and leaves the new edge blank" {
   before = developed(Place.home(), :ocean)
-  after = before.after(Move { right: 6, down: -4 })
+  after = before.after([Move { right: 6, down: -4 }])
   expect after.at(10, 10) == before.at(13, 8)
   expect after.at(37, 10) == black and after.at(10, 1) == black
 }
@@ -30,7 +30,7 @@ test "a pan shifts the old pixels, and leaves the new edge blank" {
 test "after a move, the set is already about where it will be drawn" {
   start = Place.home().at_depth(1)
   move = each(Move { right: 10, down: -8, levels: 1 }, Move { right: 4, down: 2 })
-  guess = developed(start, :ocean).after(move)
+  guess = developed(start, :ocean).after([move])
   actual = developed(move.destination(start, Grid.new(40, 12)) else panic("it's in reach"), :ocean)
   var misses = 0
   for n, pixel in guess.pixels {
@@ -42,12 +42,34 @@ test "after a move, the set is already about where it will be drawn" {
   expect guess.pixels.count(pixel => pixel.color == black) > 100 and misses < 10
 }
 
+test "several moves give the image that one move to the same place would" {
+  (moves, move): (List<Move>, Move) = each(
+    ([Move { right: 6 }, Move { down: -4 }], Move { right: 6, down: -4 }),
+    (
+      [Move { right: 2, levels: 1 }, Move { right: 8, down: 4 }],
+      Move { right: 6, down: 2, levels: 1 },
+    ),
+    ([Move { levels: -1 }, Move { down: 3, levels: 3 }], Move { down: 6, levels: 2 }),
+    ([Move { levels: 5000 }, Move { right: 2, levels: -5000 }], Move {}),
+  )
+  image = developed(Place.home(), :ocean)
+  expect image.after(moves) == image.after([move])
+}
+
+test "after zooming far in or out, any new pixel replaces what's left" {
+  (levels, right) = (each(4, 64, 5000, -10, -5000), each(0, 2))
+  moves = [Move { levels }, Move { right }, Move { right: -right }]
+  expect developed(Place.home(), :ocean)
+    .after(moves).pixels
+    .all(pixel => pixel.blur == first_stride)
+}
+
 test "sharp pixels outlast the coarse passes, but nothing old is left at the end" {
   (grid, move) =
     (Grid.new(40, 12), each(Move { right: 6 }, Move { levels: 1 }, Move { levels: -1 }))
   start = Place.home().at_depth(1)
   place = move.destination(start, grid) else panic("it's in reach")
-  var image = developed(start, :ember).after(move), drawing = Drawing.new(place, grid)
+  var image = developed(start, :ember).after([move]), drawing = Drawing.new(place, grid)
   carried = image.at(20, 8)
   while not drawing.is_done {
     if drawing.stride() > 2 { expect image.at(20, 8) == carried }

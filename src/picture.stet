@@ -7,19 +7,21 @@ pub const first_stride = 16
 // A point that didn't escape within the limit on iterations counts as inside.
 pub type Sample = unknown | inside | escaped(F64)
 
-// `blur` is the stride of the last pass that was finished, or of the first if none was.
+// `blur` is the stride of the last pass that was finished, or of the first if none was. `samples`
+// is empty until one is known, so a view that's only passed through costs nothing.
 pub type Picture { pub readonly grid: Grid, pub blur: Size = first_stride, samples: List<Sample> }
-  where samples.size == grid.size()
+  where samples.is_empty() or samples.size == grid.size()
 
-pub fn Picture.new(grid: Grid) -> Picture {
-  Picture { grid, samples: List.filled(grid.size(), :unknown) }
-}
+pub fn Picture.new(grid: Grid) -> Picture { Picture { grid, samples: [] } }
 
 pub fn Picture.set(edit self, x: Int, y: Int, sample: Sample) {
+  if @samples.is_empty() { @samples = List.filled(@grid.size(), :unknown) }
   @samples[y * @grid.width + x] = sample
 }
 
-pub fn Picture.at(self, x: Int, y: Int) -> Sample { @samples[y * @grid.width + x] }
+pub fn Picture.at(self, x: Int, y: Int) -> Sample {
+  if @samples.is_empty() { :unknown } else { @samples[y * @grid.width + x] }
+}
 
 // Until a sample is known, the corner of the smallest block around it that has one stands in.
 pub fn Picture.best_at(self, x: Int, y: Int) -> Sample {

@@ -16,7 +16,7 @@ const notice_time = 3s
 const key_hints = "arrows move  +/- zoom  a autopilot  b bookmark  o open  ? help  q quit"
 
 // This runs again after every key or timer, so the state changes only inside handlers, apart from
-// `fit`, which is safe to repeat.
+// `fit` and `catch_up`, which are safe to repeat.
 pub fn show(edit app: App, edit panel: Panel, bookmark_file: Path) {
   // The keys get a turn after every slice.
   claim Drawing.advance.calls.size <= 1
@@ -24,6 +24,7 @@ pub fn show(edit app: App, edit panel: Panel, bookmark_file: Path) {
   ui.with_size((columns, rows) => {
     if Cells.of(columns) is some(across) and Cells.of(rows) is some(down) {
       app.fit(across, down)
+      app.catch_up()
       ui.canvas((edit frame) => paint(edit frame, app.shown()))
       ui.on_event(event => event is :mouse(mouse) and steer_by_mouse(edit app, mouse))
     }
