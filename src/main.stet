@@ -7,6 +7,7 @@ import screen_io { ScreenIo }
 import terminal
 import extra/term_ui as ui
 import ./app { App }
+import ./backlog
 import ./bookmarks
 import ./panels { Panel }
 import ./view
@@ -28,10 +29,12 @@ const time_to_stop = 5s
 fn run_on_screen(bookmark_file: Path) -> ui.Ending {
   var app = App.new(), panel = Panel.closed
   (ending, received) = terminal.full_screen(time_to_stop, screen => with ScreenIo = screen.io() {
-    // `ui.run` would copy the whole drawing for each event.
-    ui.run_without_undo((edit provider) => with ui.View = edit provider {
-      view.show(edit app, edit panel, bookmark_file)
-    })
+    with ScreenIo = backlog.Counter {} {
+      // `ui.run` would copy the whole drawing for each event.
+      ui.run_without_undo((edit provider) => with ui.View = edit provider {
+        view.show(edit app, edit panel, bookmark_file)
+      })
+    }
   })
 
   // If a signal stopped the program, it exits by that signal once main has returned.

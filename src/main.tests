@@ -3,6 +3,7 @@ import sockets { FakeSignals }
 import system { FakeDisk, FakeEnv, FakeLog, FakeStdin, FakeStdout }
 import unix { FakeTerminal }
 import extra/tui
+import ./place { Place }
 
 with Env = FakeEnv { vars: Map.of_pairs([("TERM", "xterm")]) },
   Fs, Disk, FileInfo, FileControl = FakeDisk.new(),
@@ -103,4 +104,82 @@ test "in any environment, it shows a picture in color or says that it can't" {
   }
 
   if no_color == "" and term != "" and term != "dumb" { expect code == 0 }
+}
+
+// Runs main on a small terminal with these reads, a tenth of a second apart, and then quits.
+// Returns each frame that was drawn.
+fn frames_after(reads: [Text]) -> List<tui.Frame> {
+  (Terminal.columns, Terminal.rows) = (16, 20)
+  Stdout.out.clear()
+  for n, input in reads { Stdin.after(100ms * (n + 1), input) }
+  Stdin.after(100ms * reads.size + 1s, "\x03")
+  expect main() == 130
+
+  var screen = tui.Pane.new(16, 20, 0)
+  output = Stdout.out.cut_bytes("\x1b[?1049l").0.utf8_lossy()
+  output.split_text(end_of_frame).map(text => {
+    _ = screen.push(text + end_of_frame)
+    screen.frame(0)
+  })
+}
+
+const end_of_frame = "\x1b[?2026l"
+
+fn has_picture(frame: tui.Frame) -> Bool { frame.text().starts_with("▀") }
+
+table Input   | bytes: Str {
+  zoom_in     | "+"
+  zoom_out    | "-"
+  right       | "l"
+  up          | "\x1b[A"
+  home        | "0"
+  colors      | "p"
+  save        | "b"
+  open        | "o"
+  enter       | "\r"
+  help        | "?"
+  unbound     | "é"
+  redraw      | "\x0c"
+  paste       | "\x1b[200~++\x1b[201~"
+  wheel       | "\x1b[<64;4;5M"
+  click       | "\x1b[<0;9;8M\x1b[<0;9;8m"
+  off_picture | "\x1b[<0;9;20M\x1b[<0;9;20m"
+}
+
+type Inputs = List<Input> where it.size <= 8
+
+fn saved_places() -> List<Place> {
+  bookmarks.load("dive-bookmarks.json").map(bookmark => bookmark.place)
+}
+
+test "presses that come all at once end just as slow ones do" (inputs: Inputs) {
+  run_as_written()
+  reads = inputs.map(input => "{input.bytes}") + ["b"]
+  slow = frames_after(reads)
+  slow_places = saved_places()
+  io.remove("dive-bookmarks.json")
+
+  fast = frames_after([reads.join("")])
+  expect fast.last()?.runs() == slow.last()?.runs() and saved_places() == slow_places
+  expect slow.all(has_picture)
+}
+
+test "the picture stays on the screen however the input is split into reads" {
+  run_as_written()
+  reads: List<Text> = each(
+    ["+lllp\x1b[A\x1b[<64;4;5M\x1b[<64;4;5M", "?xx\x1b[<64;4;5M", "?"],
+    ["\x1b", "\x1b", "l", "\x1b\x1b\x1b\x1b", "l"],
+    ["l\x1b[", "Al\x1b[<64;", "4;5M"],
+    ["\x1b[200~++", "++", "\x1b[201~l"],
+  )
+  expect frames_after(reads).all(has_picture)
+}
+
+test "the picture comes straight back after a miscount" {
+  run_as_written()
+
+  // The wheel goes to the dialog, which is closed again by the time that it's missed.
+  frames = frames_after(["?\x1b[<64;4;5M?"])
+  expect frames.count(frame => not has_picture(frame)) <= 1
+  expect frames.last() is some(last) and has_picture(last)
 }

@@ -2,6 +2,7 @@
 import extra/term_ui as ui
 import extra/tui { Frame, Key, MouseEvent, Style }
 import ./app { App }
+import ./backlog
 import ./drawing { Drawing }
 import ./grid { Cells, samples_per_pixel }
 import ./image { Image }
@@ -21,16 +22,7 @@ pub fn show(edit app: App, edit panel: Panel, bookmark_file: Path) {
   // The keys get a turn after every slice.
   claim Drawing.advance.calls.size <= 1
 
-  ui.with_size((columns, rows) => {
-    if Cells.of(columns) is some(across) and Cells.of(rows) is some(down) {
-      app.fit(across, down)
-      app.catch_up()
-      ui.canvas((edit frame) => paint(edit frame, app.shown()))
-      ui.on_event(event => event is :mouse(mouse) and steer_by_mouse(edit app, mouse))
-    }
-  })
-
-  status_lines(edit app)
+  is_shown = backlog.is_last_pass(has_dialog: panel is not :closed)
   steering_keys(edit app)
   if is_either_pressed(:char('a'), :char(' ')) { toggle_autopilot(edit app) }
   if ui.is_pressed(:escape) { app.stop_autopilot() }
@@ -40,6 +32,23 @@ pub fn show(edit app: App, edit panel: Panel, bookmark_file: Path) {
   if ui.is_pressed(:char('?')) { panel = :help }
   if ui.is_pressed(:char('p')) { app.next_palette() }
   if ui.is_pressed(:char('q')) { ui.quit() }
+
+  ui.with_size((columns, rows) => {
+    if Cells.of(columns) is some(across) and Cells.of(rows) is some(down) {
+      app.fit(across, down)
+      ui.on_event(event => {
+        if event is :mouse(mouse) { steer_by_mouse(edit app, mouse) }
+        false  // The backlog gets it next.
+      })
+
+      if is_shown {
+        app.catch_up()
+        ui.canvas((edit frame) => paint(edit frame, app.shown()))
+      }
+    }
+  })
+
+  status_lines(edit app)
   panels.show(edit panel, edit app)
   if app.next_work() is some(gap) and ui.every("work", gap) { app.work(ui.elapsed()) }
 }
@@ -88,9 +97,8 @@ fn steering_keys(edit app: App) {
   if is_either_pressed(:home, :char('0')) { app.jump_to(Place.home()) }
 }
 
-// A click dives into that spot, and the wheel zooms while the spot stays under the pointer. Returns
-// whether the event was one of those.
-fn steer_by_mouse(edit app: App, mouse: MouseEvent) -> Bool {
+// A click dives into that spot, and the wheel zooms while the spot stays under the pointer.
+fn steer_by_mouse(edit app: App, mouse: MouseEvent) {
   // These are even, so the wheel can halve them exactly.
   right = (mouse.column - app.image.width / 2) * samples_per_pixel
   down = (2 * mouse.row - app.image.height / 2) * samples_per_pixel
@@ -99,8 +107,6 @@ fn steer_by_mouse(edit app: App, mouse: MouseEvent) -> Bool {
     :press(:left) => app.steer(Move { right: x, down: y, levels: 1 })
     :scroll_up => app.steer(Move { right: x - right / 2, down: y - down / 2, levels: 1 })
     :scroll_down => app.steer(Move { right: x - 2 * right, down: y - 2 * down, levels: -1 })
-    else => return false
+    else => {}
   }
-
-  true
 }
