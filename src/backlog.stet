@@ -1,4 +1,5 @@
-// Counts the input that has been read from the terminal, and that the view has yet to see.
+// Keeps track of the input that the view has yet to see, and of whether the terminal has yet to
+// take a frame.
 //
 // term_ui runs the view several times for each event in a read, and shows only the very last pass,
 // without saying which that is. On a large terminal, painting them all takes longer than a held key
@@ -16,9 +17,18 @@ type Tally {
   mouse_events: Int = 0,
   parser: InputParser = InputParser.new(longest_sequence),
   last_read: MonotonicTime? = none,
+  is_sending: Bool = false,
 }
 
-shared port Backlog = Tally { add, remove, clear, has_keys, has_mouse_events }
+shared port Backlog = Tally {
+  add,
+  remove,
+  clear,
+  has_keys,
+  has_mouse_events,
+  set_sending,
+  has_output,
+}
 
 default Backlog = Tally {}
 
@@ -44,12 +54,14 @@ fn Tally.count(edit self, event: Event, change: Int) {
 fn Tally.clear(edit self) { (@keys, @mouse_events) = (0, 0) }
 fn Tally.has_keys(self) -> Bool { @keys > 0 }
 fn Tally.has_mouse_events(self) -> Bool { @mouse_events > 0 }
+fn Tally.set_sending(edit self, is_sending: Bool) { @is_sending = is_sending }
+fn Tally.has_output(self) -> Bool { @is_sending }
 
-// Goes between term_ui and the terminal, and adds what's read to the backlog.
-pub data Counter {}
+// Goes between term_ui and the terminal, and tells the backlog what passes.
+pub data Watcher {}
 
-pub Counter is ScreenIo {
-  forward size, palette, is_full_screen, hold, release, draw, write, wait_for_resize, suspend
+pub Watcher is ScreenIo {
+  forward size, palette, is_full_screen, hold, release, write, wait_for_resize, suspend
 
   fn read(self, max_bytes: Size) -> ScreenIo.read {
     // term_ui is done with one read before it asks for the next, so what's left was miscounted.
@@ -58,7 +70,16 @@ pub Counter is ScreenIo {
     if answer is :bytes(input) { Backlog.add(input, Clock.monotonic()) }
     answer
   }
+
+  fn draw(self, text: Str) -> ScreenIo.draw {
+    Backlog.set_sending(true)
+    answer = ScreenIo.draw(text)
+    Backlog.set_sending(false)
+    answer
+  }
 }
+
+pub fn is_terminal_behind() -> Bool { Backlog.has_output() }
 
 // Returns whether this pass of the view is the one that will be shown. It takes each event off the
 // backlog, so call it before any handler. A dialog keeps the mouse to itself, so while one is open,

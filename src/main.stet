@@ -29,7 +29,7 @@ const time_to_stop = 5s
 fn run_on_screen(bookmark_file: Path) -> ui.Ending {
   var app = App.new(), panel = Panel.closed
   (ending, received) = terminal.full_screen(time_to_stop, screen => with ScreenIo = screen.io() {
-    with ScreenIo = backlog.Counter {} {
+    with ScreenIo = backlog.Watcher {} {
       // `ui.run` would copy the whole drawing for each event.
       ui.run_without_undo((edit provider) => with ui.View = edit provider {
         view.show(edit app, edit panel, bookmark_file)

@@ -14,6 +14,9 @@ import ./status
 
 const notice_time = 3s
 
+// Each check on a slow terminal paints the picture again, so they mustn't come often.
+const terminal_check_gap = 500ms
+
 const key_hints = "arrows move  +/- zoom  a autopilot  b bookmark  o open  ? help  q quit"
 
 // This runs again after every key or timer, so the state changes only inside handlers, apart from
@@ -50,7 +53,17 @@ pub fn show(edit app: App, edit panel: Panel, bookmark_file: Path) {
 
   status_lines(edit app)
   panels.show(edit panel, edit app)
-  if app.next_work() is some(gap) and ui.every("work", gap) { app.work(ui.elapsed()) }
+  work_when_due(edit app)
+}
+
+// No key is read until the terminal has taken the last frame, and work would hold up sending it.
+fn work_when_due(edit app: App) {
+  gap = app.next_work() else return
+  if backlog.is_terminal_behind() {
+    _ = ui.every("terminal", terminal_check_gap)
+  } else if ui.every("work", gap) {
+    app.work(ui.elapsed())
+  }
 }
 
 // Each cell shows two pixels: the upper as a half block, and the lower as its background.

@@ -420,7 +420,7 @@ test "the drawing waits for a slow terminal, and carries on after each frame" {
   run_as_written()
   var app = App.new(), panel = Panel.closed
   delay = each(600ms, 2s, 10s)
-  with ScreenIo = SlowTerminal { delay }, ScreenIo = backlog.Counter {} {
+  with ScreenIo = SlowTerminal { delay }, ScreenIo = backlog.Watcher {} {
     _ = tasks.within(delay * 3 + delay / 2, () => {
       ui.run_without_undo((edit provider) => with ui.View = edit provider {
         show(edit app, edit panel, file)
