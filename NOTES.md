@@ -1,5 +1,11 @@
 # Notes
 
+## Open questions
+1. Should a held `b` save its view just once? Every press counts, and each rewrites the whole file
+   and waits for the disk. So it falls behind the keyboard once the file is some 5 MB, which is
+   about 30,000 ordinary bookmarks or 80 at ×10³⁰⁰⁰⁰, and sooner on a slow disk. Skipping a
+   bookmark that's the same as the last would end that, but it would lose presses.
+
 ## Rules that must always hold
 1. A bookmark takes me back to exactly the same coordinates, however deep they are.
 2. Saving a bookmark never loses one that I already had. A file with anything in it is never
@@ -28,6 +34,13 @@
 - Colors are fitted to each view, so a point's color changes as the view does.
 - Keys are read between slices of work, which take some tens of milliseconds. A slice includes at
   least one whole fixed-point iteration, which takes tenths of a second by ×10³⁰⁰⁰⁰⁰.
+- On an idle machine with four cores, at up to 960 by 270, the next key acts within a second however
+  long one was held. Every press counts, in order, but the views in between may not be shown. The
+  exceptions are `b` (see above), and `c` beyond about ×10³⁵⁰⁰⁰, where each press takes longer to
+  work out the digits.
+- Keys and the drawing wait for the terminal to take each frame, which is some 6 MB at 960 by 270.
+- If the mouse is used in a dialog that closes in the same instant, or a key's bytes arrive far
+  apart, the picture may blink for one frame.
 - A key that doesn't move the view is handled at once, and the drawing then carries on.
 - The slowest pixels add nothing to a part's variety, since a dive that hugs the set's very shore
   soon turns to noise and stalls.
