@@ -1,10 +1,11 @@
 # Notes
 
 ## Open questions
-1. Should a held `b` save its view just once? Every press counts, and each rewrites the whole file
-   and waits for the disk. So it falls behind the keyboard once the file is some 5 MB, which is
-   about 30,000 ordinary bookmarks or 80 at ×10³⁰⁰⁰⁰, and sooner on a slow disk. Skipping a
-   bookmark that's the same as the last would end that, but it would lose presses.
+1. What should `m` do while a tour is searching? The ticket says that `m` changes nothing during a
+   search, and also that it takes over from a tour except in a flight. It takes over, since the
+   status line says `tour` then, and not `search`.
+2. Should a flight wait for each view to sharpen, as the autopilot does? It doesn't, since it has to
+   carry on through slow views. So it takes one glide for each level, and slow views go by blurred.
 
 ## Rules that must always hold
 1. A bookmark takes me back to exactly the same coordinates, however deep they are.
@@ -18,6 +19,10 @@
    It dives again once there's something to see.
 7. The autopilot never dives from a view that's at least four fifths black.
 8. I'm never left with a blank picture for want of colors.
+9. Whatever it calls a copy is one. Where a flight ends, the center is inside a copy's main body,
+   with just the period shown, however deep it is.
+10. A key interrupts a search, a flight or a tour as promptly as it does the drawing. Once I've ended
+    one, nothing more moves me.
 
 ## Other rules
 - The center stays within 3 of 0 on each axis, and zooming out stops at the first view.
@@ -36,8 +41,9 @@
   least one whole fixed-point iteration, which takes tenths of a second by ×10³⁰⁰⁰⁰⁰.
 - On an idle machine with four cores, at up to 960 by 270, the next key acts within a second however
   long one was held. Every press counts, in order, but the views in between may not be shown. The
-  exceptions are `b` (see above), and `c` beyond about ×10³⁵⁰⁰⁰, where each press takes longer to
-  work out the digits.
+  exceptions are `b`, and `c` beyond about ×10³⁵⁰⁰⁰, where each press takes longer to work out the
+  digits.
+- A held `b` saves at every press, even if it lags, as it does once the file is some 5 MB.
 - Keys and the drawing wait for the terminal to take each frame, which is some 6 MB at 960 by 270.
 - If the mouse is used in a dialog that closes in the same instant, or a key's bytes arrive far
   apart, the picture may blink for one frame.
@@ -50,8 +56,17 @@
 - The autopilot waits a few seconds for a sharp picture, and then goes by what can be seen.
 - The autopilot's route is partly drawn by lot. It moves to the next colors every 40 levels.
 - On a terminal as small as 8 by 2 cells, the autopilot may go round in circles.
-- While the autopilot glides, the status line names the view that it's gliding to, and `b` saves
-  that view. Keys and the mouse move on from its depth, but the mouse aims at what's on the screen.
+- During a glide, the status line names the view that it's gliding to, `b` saves that view, and `m`
+  searches it. Keys and the mouse move on from its depth, but the mouse aims at what's on the screen.
+  Esc lets the glide finish on that view.
+- In a glide, the two views share their colors, so no edge shows between them.
+- A resize during a search starts it again on the new picture, with the time that's left.
+- A flight brings the heart to the center in its first glide, and keeps the colors that I chose.
+- The period shows once the flight's last glide is over. A resize or a refused move keeps it.
+- A bookmark's period is taken on trust when the file is read, if it's from 1 to 100,000.
+- Once a tour has been ten levels down, it searches the first view that the autopilot would dive
+  from, even if it had to back out to find one. A new route counts its ten levels from the top.
+- If the status line is too long, the arithmetic and the iterations are shortened, and then dropped.
 - Bookmarks are listed newest first, with their date in UTC. To remove one, edit the file.
 - A regular file of no bytes has no bookmarks. `o` says so and leaves it empty, and `b` saves into it.
 - Any other file that doesn't hold bookmarks, even one with only a newline, is reported and never
