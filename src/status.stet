@@ -26,11 +26,16 @@ pub fn coordinates(place: Place, most_places: Size) -> Text {
   "{place.re.decimal(places)}{more} {place.im.decimal(places)}{more}i"
 }
 
-fn arithmetic(app: App) -> Text {
-  match app.grid().arithmetic(app.place) {
-    :float(_) => "floats"
-    :fixed_point => "{app.place.words_needed() * word_bits}-bit fixed point"
+// The arithmetic and the iterations, from the fullest way to put them to the shortest.
+fn workings(app: App) -> List<Text> {
+  bits = "{app.place.words_needed() * word_bits}-bit"
+  (arithmetic, short): (Text, Text) = match app.grid().arithmetic(app.place) {
+    :float(_) => ("floats", "floats")
+    :fixed_point => ("{bits} fixed point", bits)
   }
+
+  iterations = "{app.drawing.limit.with_commas()} iterations"
+  ["{arithmetic}  {iterations}  ", "{short}  {iterations}  ", "{short}  "]
 }
 
 fn progress(app: App) -> Str {
@@ -46,10 +51,12 @@ fn progress(app: App) -> Str {
   }
 }
 
-// What matters most comes first, since a narrow terminal cuts off the end.
-pub fn summary(app: App) -> Text {
-  iterations = "{app.drawing.limit.with_commas()} iterations"
-  "{progress(app)}  {magnification(app.place)}  {arithmetic(app)}  {iterations}"
+// A terminal cuts off the end of a long line, so the workings give way to the coordinates.
+pub fn line(app: App, columns: Size) -> Text {
+  (start, end) = ("{progress(app)}  {magnification(app.place)}  ", coordinates(app.place, 8))
+  room = columns - start.char_count() - end.char_count()
+  middle = workings(app).first_where(words => words.char_count() <= room) else return start + end
+  start + middle + end
 }
 
 expect magnification(Place.home().at_depth(10)) == "×1,024"

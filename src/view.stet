@@ -84,7 +84,7 @@ fn terminal_color(color: Color) -> tui.Color {
 fn level(part: F32) -> u8 { u8((F64(part) + 0.5).to_int_clamped(0, 255)) }
 
 fn status_lines(edit app: App) {
-  ui.label("{status.summary(app)}  {status.coordinates(app.place, 8)}")
+  ui.with_size(height: :fixed(1), (columns, _) => ui.label(status.line(app, columns)))
   if app.notice.is_empty() { return ui.label(key_hints, style: Style { dim: true }) }
 
   ui.label(app.notice, style: Style { color: :yellow, bold: true })

@@ -176,6 +176,29 @@ test "the arithmetic changes on the way down" {
   expect rig.press("+".repeat(100)).contains("208-bit fixed point")
 }
 
+fn Rig.status_line(edit self) -> Text {
+  lines = @frame().text().lines().map(line => "{line}")
+  lines[lines.size - 2]
+}
+
+test "the arithmetic and the iterations give way to the coordinates" {
+  (columns, middle) = each(
+    (81, "1300-bit fixed point  256 iterations  "),
+    (80, "1300-bit  256 iterations  "),
+    (68, "1300-bit  "),
+    (52, ""),
+  )
+  var rig = Rig.new((columns, 4))
+  rig.app.jump_to(Place.home().at_depth(1202))
+  expect rig.status_line() == "○○○○○  ×6.8e361  {middle}-0.75000000… +0.00000000…i"
+}
+
+test "80 columns show both coordinates at any depth" (depth: u16) {
+  var rig = Rig.new((80, 4))
+  rig.app.jump_to(Place.home().at_depth(16 * Int(depth)))
+  expect rig.status_line().ends_with(status.coordinates(rig.app.place, 8))
+}
+
 test "a move off the edge is refused, with a notice that goes away" {
   var rig = Rig.new((40, 10))
   expect rig.press(each("-", "h".repeat(20))).contains("nothing more out there")
