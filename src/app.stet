@@ -192,7 +192,11 @@ pub fn App.work(edit self, now: Duration, fuel: Size = slice_fuel) {
   }
 
   @catch_up()
-  if @glide is some(last) and last.is_over(now) { @glide = none }
+  if @glide is some(last) and last.is_over(now) {
+    if not @drawing.is_done { last.land(edit @image) }
+    @glide = none
+  }
+
   if @glide is none and has_seen_enough(@drawing, @place.depth) { @fly(now) }
   if not @drawing.is_done {
     @drawing.advance(fuel)

@@ -2,21 +2,23 @@
 // viewer's place is the new view from the start, and that's drawn in the meantime.
 import ./image { Image }
 import ./movement { Move }
+import ./palette { Coloring }
 
 pub const frame_time = 33ms
 pub const frame_count = 28
 
-// Times are measured from the program's start.
+// Times are measured from the program's start. `first_colors` is none if there were none to see.
 pub type Glide {
   pub readonly shown: Image,
   from: Image,
   pub readonly move: Move,
   start: Duration,
+  first_colors: Coloring?,
   frame: Int = 0,
 }
 
 pub fn Glide.new(from: Image, move: Move, start: Duration) -> Glide {
-  Glide { shown: from, from, move, start }
+  Glide { shown: from, from, move, start, first_colors: from.coloring }
 }
 
 pub fn Glide.is_over(self, now: Duration) -> Bool { now - @start >= frame_time * frame_count }
@@ -29,7 +31,29 @@ pub fn Glide.update(edit self, to: Image, now: Duration) {
   if frame == @frame { return }
 
   @frame = frame
-  @shown = @from.part_way(to, @move, @share())
+  colors = @colors_on_the_way(to) else {
+    @shown = @from.part_way(to, @move, @share())
+    return
+  }
+
+  // Colors are fitted to each view, so in its own, the smaller would show as a box.
+  var ahead = copy to
+  ahead.recolor(colors)
+  @from.recolor(colors)
+  @shown = @from.part_way(ahead, @move, @share())
+}
+
+// Returns none if each image keeps its own, as in a fade from one place to another.
+fn Glide.colors_on_the_way(self, to: Image) -> Coloring? {
+  if @move == Move {} { return none }
+
+  first = @first_colors else return to.coloring
+  first.toward(to.coloring else first, @share())
+}
+
+// What's left of the old view in `to` keeps the colors that the glide ended in.
+pub fn Glide.land(self, edit to: Image) {
+  if @move != Move {} and (to.coloring else @first_colors) is some(colors) { to.recolor(colors) }
 }
 
 fn Glide.share(self) -> F64 { F64(@frame) / F64(frame_count) }

@@ -1,20 +1,32 @@
 // The colored pixels on the screen. After a move they start as the last view, shifted and scaled,
 // and each is replaced once the new picture is at least as sharp there.
+import arrays
 import ./grid { Grid, samples_per_pixel }
 import ./movement { Move }
-import ./palette { Color, Exposure, Palette, black }
-import ./picture { Picture, first_stride }
+import ./palette { Color, Coloring, Palette, black }
+import ./picture { Picture, Sample, first_stride }
 
-// `blur` is the distance between the samples that the color came from.
-type Pixel { color: Color, blur: Size }
+// `blur` is the distance between the samples that the color came from. `counts` has their escape
+// times, so that a glide can give it another view's colors.
+type Pixel { color: Color, blur: Size, counts: [F64; 4] = [no_escape; 4] }
+
+const no_escape = F64.infinity()
 
 // Distances from the center are in samples, as a move's are.
 const pixel_size = F64(samples_per_pixel)
 
+// Where a pixel's samples are, from its middle.
+const sample_spots = [(-0.5, -0.5), (0.5, -0.5), (-0.5, 0.5), (0.5, 0.5)]
+
 const blank_pixel = Pixel { color: black, blur: first_stride }
 
-pub type Image { pub readonly width: Size, pub readonly height: Size, pixels: List<Pixel> }
-  where pixels.size == width * height
+// `coloring` is that of the newest pixels.
+pub type Image {
+  pub readonly width: Size,
+  pub readonly height: Size,
+  pub readonly coloring: Coloring? = none,
+  pixels: List<Pixel>,
+} where pixels.size == width * height
 
 pub fn Image.blank(grid: Grid) -> Image {
   (width, height) = (grid.width / samples_per_pixel, grid.height / samples_per_pixel)
@@ -25,12 +37,14 @@ pub fn Image.at(self, x: Int, y: Int) -> Color { @pixels[y * @width + x].color }
 
 // Colors the pixels from what's known of the picture.
 pub fn Image.develop(edit self, picture: Picture, palette: Palette) {
-  exposure = Exposure.of(picture)
+  coloring = Coloring.of(picture, palette)
+  @coloring = if coloring.is_fitted() { coloring } else { none }
   @pixels.parallel_chunks(@width, (start, edit row) => {
     y = start / @width
     for x, edit pixel in row {
       if blur_at(picture, x, y) is some(blur) and blur <= pixel.blur {
-        pixel = Pixel { color: average(picture, x, y, exposure, palette), blur }
+        counts = arrays.map(picture.pixel_samples(x, y), escape_time)
+        pixel = Pixel { color: average(counts, coloring), blur, counts }
       }
     }
   })
@@ -44,18 +58,29 @@ fn blur_at(picture: Picture, x: Int, y: Int) -> Size? {
   if picture.best_at(right, bottom) is :unknown { none } else { picture.blur }
 }
 
-fn average(picture: Picture, x: Int, y: Int, exposure: Exposure, palette: Palette) -> Color {
-  var mean = black
-  for n, sample in picture.pixel_samples(x, y) {
-    color = match sample {
-      :escaped(count) => exposure.color(count, palette)
-      :inside | :unknown => black
-    }
+fn escape_time(sample: Sample) -> F64 {
+  match sample {
+    :escaped(count) => count
+    :inside | :unknown => no_escape
+  }
+}
 
-    mean = mean.toward(color, 1.0 / F64(n + 1))
+fn average(counts: [F64; 4], coloring: Coloring) -> Color {
+  var mean = black
+  for n, count in counts {
+    mean =
+      mean.toward(if count < no_escape { coloring.color(count) } else { black }, 1.0 / F64(n + 1))
   }
 
   mean
+}
+
+// Gives every pixel these colors, whichever view it's left from.
+pub fn Image.recolor(edit self, coloring: Coloring) {
+  @coloring = coloring
+  @pixels.parallel_chunks(@width, (_, edit row) => {
+    for edit pixel in row { pixel.color = average(pixel.counts, coloring) }
+  })
 }
 
 // Returns this image as it looks after these moves. It's redrawn just once, however many there are.
@@ -71,7 +96,11 @@ pub fn Image.after(self, moves: [Move]) -> Image {
   stretch = zoom.to_int_clamped(1, first_stride)
   @redrawn((x, y) => {
     pixel = @pixel_near(right + x / zoom, down + y / zoom) else return blank_pixel
-    Pixel { ..pixel, blur: min(pixel.blur * stretch, first_stride) }
+    counts = arrays.map(sample_spots, ((across, below)) => {
+      @count_near(right + (x + across) / zoom, down + (y + below) / zoom)
+    })
+
+    Pixel { ..pixel, blur: min(pixel.blur * stretch, first_stride), counts }
   })
 }
 
@@ -84,6 +113,7 @@ pub fn Image.part_way(self, to: Image, move: Move, share: F64) -> Image {
     (new_x, new_y) = midway.in_new_view(x, y)
     later = to.pixel_near(new_x, new_y) else return @pixel_near(old_x, old_y) else blank_pixel
     earlier = @pixel_near(old_x, old_y) else return later
+    if later == blank_pixel { return earlier }
 
     // Each image fades toward its edges, or the smaller would show as a box.
     old_weight = (1.0 - share) * @inwardness(old_x, old_y)
@@ -105,13 +135,15 @@ fn Image.inwardness(self, across: F64, down: F64) -> F64 {
 fn Image.center(self) -> (F64, F64) { (F64(@width) / 2.0 - 0.25, F64(@height) / 2.0 - 0.25) }
 
 // Returns an image of the same size. `pixel_at` is given each pixel's distance from the center.
-fn Image.redrawn(self, pixel_at: fn(F64, F64) -> Pixel) -> Image {
+fn Image.redrawn(self, pixel_at: pure fn(F64, F64) -> Pixel) -> Image {
   (x, y) = @center()
-  pixels = List.filled_by(@pixels.size, n => {
-    pixel_at((F64(n % @width) - x) * pixel_size, (F64(n / @width) - y) * pixel_size)
+  var pixels = List.filled(@pixels.size, blank_pixel)
+  pixels.parallel_chunks(@width, (start, edit row) => {
+    down = (F64(start / @width) - y) * pixel_size
+    for column, edit pixel in row { pixel = pixel_at((F64(column) - x) * pixel_size, down) }
   })
 
-  Image { width: @width, height: @height, pixels }
+  Image { width: @width, height: @height, coloring: @coloring, pixels }
 }
 
 // Blends the four pixels around the point that's this far from the center. Within a pixel of the
@@ -125,4 +157,11 @@ fn Image.pixel_near(self, across: F64, down: F64) -> Pixel? {
   upper = @at(left, top).toward(@at(right, top), x - x.floor())
   lower = @at(left, bottom).toward(@at(right, bottom), x - x.floor())
   Pixel { color: upper.toward(lower, y - y.floor()), blur: @pixels[top * @width + left].blur }
+}
+
+// The escape time of the sample that's nearest to the point that's this far from the center.
+fn Image.count_near(self, across: F64, down: F64) -> F64 {
+  x = (F64(@width) + across).round().to_int_clamped(0, 2 * @width - 1)
+  y = (F64(@height) + down).round().to_int_clamped(0, 2 * @height - 1)
+  @pixels[y / 2 * @width + x / 2].counts[y % 2 * 2 + x % 2]
 }

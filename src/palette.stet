@@ -1,4 +1,5 @@
 // The colors for escape times.
+import arrays
 import ./picture { Picture }
 
 // Each part runs from 0 to 255.
@@ -31,17 +32,9 @@ pub table Palette | ring: [Int; 8] {
 
 pub fn Palette.next(self) -> Palette { Palette.all[(Int(self) + 1) % Palette.all.size] }
 
-// `position` counts the ring's colors, and goes round and round.
-fn Palette.at(self, position: F64) -> Color {
-  whole = position.to_int() else panic("an escape time is finite")
-  ring = @ring
-  from = Color.of_hex(ring[whole % ring.size])
-  from.toward(Color.of_hex(ring[(whole + 1) % ring.size]), position - F64(whole))
-}
-
 // Fits the colors to a view, whose escape times may be 3 to 30 or 90,000 to 90,200. `lowest` is the
-// least of them, and most are within `spread` of it.
-pub type Exposure { lowest: F64, spread: F64 }
+// least of them, and most are within `spread` of it. It isn't fitted if nothing has escaped.
+pub type Exposure { lowest: F64, spread: F64, is_fitted: Bool = true }
 
 // Only the coarser samples count, so the colors hold still while the picture sharpens.
 const exposure_stride = 4
@@ -58,7 +51,9 @@ pub fn Exposure.of(picture: Picture) -> Exposure {
   }
 
   counts.sort_by(count => count)
-  lowest = counts.first() else return Exposure { lowest: 0.0, spread: least_spread }
+  lowest = counts.first()
+    else return Exposure { lowest: 0.0, spread: least_spread, is_fitted: false }
+
   Exposure { lowest, spread: max(counts[counts.size * 3 / 4] - lowest, least_spread) }
 }
 
@@ -70,4 +65,31 @@ pub fn Exposure.position(self, count: F64) -> F64 {
   3.0 * (1.0 + max(count - @lowest, 0.0) / @spread).ln()
 }
 
-pub fn Exposure.color(self, count: F64, palette: Palette) -> Color { palette.at(@position(count)) }
+// Gives each escape time its color.
+pub type Coloring { exposure: Exposure, ring: [Color; 8] }
+
+pub fn Coloring.of(picture: Picture, palette: Palette) -> Coloring {
+  Coloring { exposure: Exposure.of(picture), ring: arrays.map(palette.ring, Color.of_hex) }
+}
+
+pub fn Coloring.is_fitted(self) -> Bool { @exposure.is_fitted }
+
+pub fn Coloring.color(self, count: F64) -> Color {
+  // This counts the ring's colors, and goes round and round.
+  position = @exposure.position(count)
+  whole = position.to_int() else panic("an escape time is finite")
+  @ring[whole % @ring.size].toward(@ring[(whole + 1) % @ring.size], position - F64(whole))
+}
+
+// Returns the coloring that's this share of the way to `other`.
+pub fn Coloring.toward(self, other: Coloring, share: F64) -> Coloring {
+  (from, to) = (@exposure, other.exposure)
+  exposure = Exposure {
+    lowest: from.lowest + (to.lowest - from.lowest) * share,
+    spread: from.spread + (to.spread - from.spread) * share,
+  }
+
+  var ring = @ring
+  for n, edit color in ring { color = color.toward(other.ring[n], share) }
+  Coloring { exposure, ring }
+}
