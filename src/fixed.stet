@@ -125,6 +125,16 @@ pub fn Fixed.times_int(self, factor: Int) -> Fixed {
   carry_columns(List.filled_by(@words() + 1, at => @column(at) * factor))
 }
 
+// Returns exactly this number times `2^bits`, whose whole part has to fit an Int.
+pub fn Fixed.shifted_up(self, bits: Size) -> Fixed {
+  require bits <= @words() * word_bits
+
+  var whole = @whole, fraction = copy @fraction[bits / word_bits..]
+  for word in @fraction[..bits / word_bits] { whole = whole * base + word }
+  fraction.grow_to(@words(), 0)
+  Fixed { whole, fraction }.times_int(1 << (bits % word_bits))
+}
+
 // Only one column past the last word is worked out, which halves the cost. The product comes out
 // too low by at most `words() + 1` units in its last place.
 pub fn Fixed.times(self, other: Fixed) -> Fixed {

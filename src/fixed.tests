@@ -36,6 +36,11 @@ test "a ratio is exact" (count: Int, shift: u8) {
     == Integer.from_int(count).shl(260 - Int(shift))
 }
 
+test "shifting up is exact" (count: i32, shift: u8, extra: u8) {
+  number = Fixed.of_ratio(count, Int(shift) + extra, 10)
+  expect exact_units(number.shifted_up(shift)) == exact_units(number).shl(shift)
+}
+
 test "a carry runs through every word" {
   almost_one = Fixed { whole: 0, fraction: List.filled(40, base - 1) }
   expect almost_one.plus(Fixed.of_ratio(1, 40 * 52, 40)) == Fixed.of_ratio(1, 0, 40)

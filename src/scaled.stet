@@ -83,6 +83,17 @@ pub fn Scaled.times(self, other: Scaled) -> Scaled {
   )
 }
 
+// Returns none if the divisor is 0.
+pub fn Scaled.over(self, divisor: Scaled) -> Scaled? {
+  if divisor.exponent == zero_exponent { return none }
+
+  norm = divisor.re * divisor.re + divisor.im * divisor.im
+  @times(Scaled(divisor.re / norm, -divisor.im / norm, -divisor.exponent))
+}
+
+// Returns this number times `2^bits`.
+pub fn Scaled.shifted(self, bits: Int) -> Scaled { Scaled(@re, @im, @exponent + bits) }
+
 pub fn Scaled.doubled(self) -> Scaled { Scaled(@re, @im, @exponent + 1) }
 
 pub fn Scaled.is_smaller_than(self, other: Scaled) -> Bool {

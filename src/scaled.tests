@@ -14,6 +14,17 @@ test "small whole numbers are exact at any scale" (a: Pair, b: Pair, exponent: i
   expect x.is_smaller_than(y) == (norm(a) < norm(b))
 }
 
+test "dividing undoes multiplying" (a: Pair, b: Pair, exponent: i32) {
+  divisor = scaled(b, exponent)
+  quotient = scaled(a, 0).times(divisor).over(divisor) else {
+    expect b == (0, 0)
+    return
+  }
+
+  (re, im) = quotient.to_floats()
+  expect re.is_near(F64(a.0), 1e-10) and im.is_near(F64(a.1), 1e-10)
+}
+
 test "a fixed-point number far below an F64's range is converted" (a: Pair, shift: u16) {
   converted = Scaled.of_fixed(Fixed.of_ratio(a.0, shift, 1300), Fixed.of_ratio(a.1, shift, 1300))
   expect converted == scaled(a, -Int(shift))
