@@ -1,6 +1,6 @@
 import big { Integer }
 import ./fixed { Fixed }
-import ./helpers { deep_copy, deeper_copy, finished, place_near }
+import ./helpers { as_integer, deep_copy, deeper_copy, finished, place_near }
 import ./place { Offset }
 
 type Small = Int where 1 <= it <= 12
@@ -118,12 +118,6 @@ test "less than a hundredth of a view is left black that should be colored" {
   })
 
   expect wrong * 100 < grid.size()
-}
-
-fn as_integer(number: Fixed) -> Integer {
-  var units = Integer.from_int(number.whole)
-  for word in number.fraction { units = units.shl(52).add_int(word) }
-  units
 }
 
 // The textbook loop again, in the library's big integers.

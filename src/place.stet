@@ -27,11 +27,17 @@ pub Place is Json
 
 fn is_in_reach(coordinate: Fixed) -> Bool { -reach <= coordinate.whole < reach }
 
-fn words_for(depth: Size) -> Size { (depth + tick_bits + spare_bits).ceil_div(word_bits) }
+pub fn words_for(depth: Size) -> Size { (depth + tick_bits + spare_bits).ceil_div(word_bits) }
 
 // The whole set, centered on -0.75.
 pub fn Place.home() -> Place {
   Place { re: Fixed.of_ratio(-3, 2, words_for(0)), im: Fixed.zero(words_for(0)), depth: 0 }
+}
+
+// Returns none if that's too far from the set, or hasn't just the words that the depth needs.
+pub fn Place.at(re: Fixed, im: Fixed, depth: Size) -> Place? {
+  if re.words() != words_for(depth) or im.words() != re.words() { return none }
+  if is_in_reach(re) and is_in_reach(im) { Place { re, im, depth } } else { none }
 }
 
 // A tick is `1 / 2^tick_shift`.

@@ -39,6 +39,9 @@ pub fn Reference.new(place: Place) -> Reference {
 // Returns whether samples can follow it for this many iterations.
 pub fn Reference.is_ready(self, limit: Size) -> Bool { @has_escaped or @points.size > limit }
 
+// What one iteration costs in numbers of this length.
+pub fn step_fuel(words: Size) -> Fuel { 60 + 10 * words + words * words / 3 }
+
 // Takes at least one step, unless it's ready.
 pub fn Reference.extend(edit self, limit: Size, allowance: Fuel) {
   claim @c == old @c
@@ -47,9 +50,7 @@ pub fn Reference.extend(edit self, limit: Size, allowance: Fuel) {
   claim (Reference.step.calls.size - 1) * (60 + @c.0.words() * @c.0.words() / 3)
     <= max(allowance, 0)
 
-  words = @c.0.words()
-  step_fuel = 60 + 10 * words + words * words / 3
-  for taken in 0..allowance.ceil_div(step_fuel) {
+  for taken in 0..allowance.ceil_div(step_fuel(@c.0.words())) {
     invariant Reference.step.calls.size == taken
 
     if @is_ready(limit) { return }

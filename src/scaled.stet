@@ -96,6 +96,11 @@ pub fn Scaled.shifted(self, bits: Int) -> Scaled { Scaled(@re, @im, @exponent + 
 
 pub fn Scaled.doubled(self) -> Scaled { Scaled(@re, @im, @exponent + 1) }
 
+// The logarithm of its size to base 2, rounded down.
+pub fn Scaled.floor_log2(self) -> Int {
+  if @re * @re + @im * @im < 1.0 { @exponent - 1 } else { @exponent }
+}
+
 pub fn Scaled.is_smaller_than(self, other: Scaled) -> Bool {
   if (@exponent - other.exponent).abs() > 1 { return @exponent < other.exponent }
 
