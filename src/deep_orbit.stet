@@ -45,7 +45,7 @@ pub fn DeepOrbit.run(edit self, reference: Reference, limit: Size, edit fuel: Fu
   loop {
     invariant 12 * deep_rounds() <= old fuel - fuel
 
-    z = reference.points[@at].plus(@difference)
+    z = @z(reference)
     (re, im) = z.to_floats()
     norm = re * re + im * im
     if norm > escape_norm { return escaped_after(@iterations, norm) }
@@ -53,10 +53,7 @@ pub fn DeepOrbit.run(edit self, reference: Reference, limit: Size, edit fuel: Fu
     if @iterations >= limit { return :undecided }
     if fuel <= 0 { return :paused }
 
-    if @at == reference.points.size - 1 or z.is_smaller_than(@difference) {
-      (@difference, @at) = (z, 0)
-    }
-
+    @keep_digits(reference, z)
     if reference.jumps.longest(@at, limit - @iterations, @difference, @offset) is some(jump) {
       @take_jump(jump)
     } else if @difference.exponent > least_float_exponent {
@@ -67,6 +64,26 @@ pub fn DeepOrbit.run(edit self, reference: Reference, limit: Size, edit fuel: Fu
 
     fuel -= scaled_step_fuel
   }
+}
+
+pub inline fn DeepOrbit.z(self, reference: Reference) -> Scaled {
+  reference.points[@at].plus(@difference)
+}
+
+inline fn DeepOrbit.keep_digits(edit self, reference: Reference, z: Scaled) {
+  if @at == reference.points.size - 1 or z.is_smaller_than(@difference) {
+    (@difference, @at) = (z, 0)
+  }
+}
+
+// Takes just one iteration, for a caller that needs every z. Returns the one that it started from.
+pub fn DeepOrbit.step(edit self, reference: Reference) -> Scaled {
+  require reference.is_ready(@iterations + 1)
+
+  z = @z(reference)
+  @keep_digits(reference, z)
+  @step_scaled(reference.points[@at], z)
+  z
 }
 
 fn DeepOrbit.take_jump(edit self, jump: Jump) {

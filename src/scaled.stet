@@ -75,6 +75,10 @@ pub fn Scaled.plus(self, other: Scaled) -> Scaled {
   Scaled(@re * own + other.re * others, @im * own + other.im * others, exponent)
 }
 
+pub fn Scaled.minus(self, other: Scaled) -> Scaled {
+  @plus(Scaled { re: -other.re, im: -other.im, exponent: other.exponent })
+}
+
 pub fn Scaled.times(self, other: Scaled) -> Scaled {
   Scaled(
     @re * other.re - @im * other.im,
@@ -95,6 +99,9 @@ pub fn Scaled.over(self, divisor: Scaled) -> Scaled? {
 pub fn Scaled.shifted(self, bits: Int) -> Scaled { Scaled(@re, @im, @exponent + bits) }
 
 pub fn Scaled.doubled(self) -> Scaled { Scaled(@re, @im, @exponent + 1) }
+
+// It's infinite if it's too large for an F64.
+pub fn Scaled.size(self) -> F64 { @re.hypot(@im).ldexp(@exponent) }
 
 // The logarithm of its size to base 2, rounded down.
 pub fn Scaled.floor_log2(self) -> Int {

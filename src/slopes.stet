@@ -11,6 +11,9 @@ pub type Slopes {
   by_z_c: Scaled = Scaled(0.0, 0.0),
 }
 
+// The share by which the slope may change on the way to a guess.
+const most_bend = 0.7
+
 pub fn Slopes.new() -> Slopes { Slopes {} }
 
 // Goes with the iteration that starts from this z.
@@ -25,6 +28,15 @@ pub fn Slopes.step(edit self, z: Scaled) {
 
 // How far c is from a point that would bring this z to 0, by Newton's method.
 pub fn Slopes.miss(self, z: Scaled) -> Scaled? { z.over(@by_c) }
+
+// The same, but only if that's within `reach`, and z is straight enough for it to mean much. An
+// orbit that's escaping has a steep slope too, but it bends away as fast as it's followed.
+pub fn Slopes.near_miss(self, z: Scaled, reach: Scaled) -> Scaled? {
+  if not z.is_smaller_than(@by_c.times(reach)) { return none }
+
+  miss = try @miss(z)
+  if @by_c_c.times(miss).is_smaller_than(@by_c.times(Scaled(most_bend, 0.0))) { miss } else { none }
+}
 
 // The usual estimate of a body's size is 1 over this, where the whole set's is 1.
 fn Slopes.smallness(self) -> Scaled { @by_c.times(@by_z) }

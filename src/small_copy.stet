@@ -3,6 +3,7 @@
 // Each try follows the orbit for one period, in fixed point, and then corrects the guess by how far
 // that ended from 0. The numbers grow as long as the copy turns out to need.
 import ./fixed { word_bits }
+import ./grid { Grid }
 import ./orbit { Fuel, escape_norm }
 import ./place { Place, words_for }
 import ./point { Point }
@@ -15,6 +16,26 @@ pub type Period = Int where 1 <= it <= max_period
 
 // `place` is centered on its heart, at its level. Only homing can make one.
 pub type SmallCopy { pub readonly place: Place, pub readonly period: Period }
+
+// How far its heart is from the center of a place.
+pub fn SmallCopy.offset_from(self, place: Place) -> Scaled {
+  words = max(@place.re.words(), place.re.words())
+  center(@place, words).minus(center(place, words)).to_scaled()
+}
+
+// Returns the sample that's nearest to its heart, counted right and down from the center. It's none
+// if that's millions of screens away.
+pub fn SmallCopy.seen_from(self, place: Place, grid: Grid) -> (Int, Int)? {
+  ticks = @offset_from(place).shifted(place.tick_shift())
+  if ticks.exponent > 50 { return none }
+
+  (re, im) = ticks.to_floats()
+  (try (re / F64(grid.pitch)).round().to_int(), try (-im / F64(grid.pitch)).round().to_int())
+}
+
+fn center(place: Place, words: Size) -> Point {
+  Point { re: place.re, im: place.im }.with_words(words)
+}
 
 // `lost` also covers arriving at a bud, or at the heart of a shorter period.
 pub type Progress = found(SmallCopy) | lost | under_way
@@ -29,8 +50,7 @@ pub type Homing { period: Period, current: Try, last: Try? = none }
 // The guess is `offset` from the center of this place.
 pub fn Homing.new(place: Place, offset: Scaled, period: Period) -> Homing {
   words = place.words_needed() + 1
-  center = Point { re: place.re, im: place.im }.with_words(words)
-  Homing { period, current: Try(center.plus(Point.of_scaled(offset, words))) }
+  Homing { period, current: Try(center(place, words).plus(Point.of_scaled(offset, words))) }
 }
 
 // The slopes cost about this much in each iteration, and a correction as much as so many

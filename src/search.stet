@@ -1,0 +1,139 @@
+// Looks for the copy of the lowest period in a view, in slices that can go between keystrokes.
+//
+// Scouts are spread over the picture, and their orbits are followed in step. After n iterations, a
+// scout whose z would come to 0 for some c close by has probably seen a heart of period n. Each
+// such guess is homed in on before the scouts go further.
+import ./deep_orbit { DeepOrbit }
+import ./grid { Grid }
+import ./orbit { Fuel, caught_exponent, escape_norm }
+import ./place { Place }
+import ./reference { Reference, step_fuel }
+import ./scaled { Count, Scaled }
+import ./slopes { Slopes }
+import ./small_copy { Homing, Period, SmallCopy }
+
+// About this many, whatever the terminal's size.
+const scout_count = 600
+
+// What a scout's iteration costs.
+const scout_fuel = 30
+
+// It's gone once its orbit has escaped, or been caught by a cycle.
+type Scout { orbit: DeepOrbit, slopes: Slopes = Slopes(), is_gone: Bool = false }
+
+// A heart may be at this offset from the center.
+type Guess { offset: Scaled, least_distance: F64 }
+
+// `over` has the copy that was chosen, if any was found.
+pub type Status = searching | over(SmallCopy?)
+
+// `period` is how far the scouts have come, and `reach` is how near a heart has to be for one to
+// report it. The last of the `guesses` is the nearest to the center.
+pub type Search {
+  pub readonly place: Place,
+  pub readonly grid: Grid,
+  pub readonly longest: Period,
+  pub readonly best: SmallCopy? = none,
+  reference: Reference,
+  scouts: List<Scout>,
+  reach: Scaled,
+  period: Period = 1,
+  guesses: List<Guess> = [],
+  homing: Homing? = none,
+}
+  claim if @best is some(found) { is_wanted(found, @place, @grid, @longest) }
+
+pub fn is_wanted(found: SmallCopy, place: Place, grid: Grid, longest: Period) -> Bool {
+  found.period <= longest
+    and found.place.depth >= place.depth + 2
+    and found.seen_from(place, grid) is some((right, down))
+    and 2 * right.abs() < grid.width
+    and 2 * down.abs() < grid.height
+}
+
+// It looks for periods up to `longest`.
+pub fn Search.new(place: Place, grid: Grid, longest: Period) -> Search {
+  claim result.place == place and result.grid == grid and result.longest == longest
+
+  // Each scout is in the middle of a square that's this many ticks wide, and one is at the center.
+  side = (grid.size() * 1024 / scout_count).isqrt() * grid.pitch / 32 + 1
+  columns = (grid.width * grid.pitch / side + 1) / 2
+  rows = (grid.height * grid.pitch / side + 1) / 2
+  var scouts = List<Scout>()
+  for row in -rows..=rows {
+    for column in -columns..=columns {
+      offset = Scaled.of_counts(Count(column * side), Count(row * side), -place.tick_shift())
+      scouts.push(Scout { orbit: DeepOrbit(offset) })
+    }
+  }
+
+  reach = Scaled(0.8 * F64(side), 0.0, -place.tick_shift())
+  Search { place, grid, longest, reference: Reference.new(place), scouts, reach }
+}
+
+// Does one slice of the work. The answer is the same however the work is sliced.
+pub fn Search.advance(edit self, allowance: Fuel) -> Status {
+  claim @place == old @place and @grid == old @grid and @longest == old @longest
+  claim if result is :over(answer) { answer == @best }
+
+  var fuel = allowance
+  while fuel > 0 {
+    if @homing is not none {
+      @home_in(edit fuel)
+    } else if @guesses.pop() is some(guess) {
+      if guess.least_distance < @distance(@best) {
+        @homing = Homing.new(@place, guess.offset, @period)
+      }
+
+      fuel -= step_fuel(@place.words_needed())
+    } else if @best is not none or @scouts.is_empty() or @period >= @longest {
+      return :over(@best)
+    } else {
+      @send_scouts_on(edit fuel)
+    }
+  }
+
+  :searching
+}
+
+fn Search.home_in(edit self, edit fuel: Fuel) {
+  edit homing = @homing else return
+  match homing.step(edit fuel) {
+    :under_way => return
+    :lost => {}
+    :found(found) => {
+      is_nearest = @distance(found) < @distance(@best)
+      if is_nearest and is_wanted(found, @place, @grid, @longest) { @best = found }
+    }
+  }
+
+  @homing = none
+}
+
+// How far a heart is from the center, on the scale of the first view.
+fn Search.distance(self, found: SmallCopy?) -> F64 {
+  (found else return F64.infinity()).offset_from(@place).shifted(@place.depth).size()
+}
+
+// Takes every scout through one more iteration.
+fn Search.send_scouts_on(edit self, edit fuel: Fuel) {
+  fuel -= step_fuel(@place.words_needed()) + scout_fuel * @scouts.size
+  @period += 1
+  while not @reference.is_ready(@period) { @reference.extend(@period, 1) }
+
+  for edit scout in @scouts {
+    scout.slopes.step(scout.orbit.step(@reference))
+    z = scout.orbit.z(@reference)
+    (re, im) = z.to_floats()
+    scout.is_gone = re * re + im * im > escape_norm or scout.slopes.by_z.exponent < caught_exponent
+    if scout.slopes.near_miss(z, @reach) is some(miss) {
+      // A guess is seldom out by as much as it's moved from its scout.
+      offset = scout.orbit.offset.minus(miss)
+      least_distance = offset.shifted(@place.depth).size() - miss.shifted(@place.depth).size()
+      @guesses.push(Guess { offset, least_distance })
+    }
+  }
+
+  @scouts.retain(scout => not scout.is_gone)
+  @guesses.sort_by(guess => -guess.least_distance)
+}
