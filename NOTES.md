@@ -61,7 +61,7 @@
   Esc lets the glide finish on that view.
 - In a glide, the two views share their colors, so no edge shows between them.
 - A resize during a search starts it again on the new picture, with the time that's left.
-- A flight brings the heart to the center in its first glide, and keeps the colors that I chose.
+- A flight brings the heart to the center within four levels, and keeps the colors that I chose.
 - The period shows once the flight's last glide is over. A resize or a refused move keeps it.
 - A bookmark's period is taken on trust when the file is read, if it's from 1 to 100,000.
 - Once a tour has been ten levels down, it searches the first view that the autopilot would dive

@@ -80,6 +80,13 @@ test "a view that has nothing drawn yet doesn't show as a black box" {
   expect difference(glide.shown.at(40, 22), from.at(40, 22)) < 1.0
 }
 
+test "a move beyond the edge of the view leaves no black corners" {
+  from = developed(place_near("0.6", "0.6", 8), :ocean)
+  var glide = Glide.new(from, Move { right: 50, down: -28, levels: 1 }, 0s)
+  glide.update(from, frame_time * 14)
+  expect glide.shown.at(each(0, 79), each(0, 43)).blue > 40.0
+}
+
 test "the colors don't jump back if the new view isn't sharp when a glide ends" {
   (from, move) = (developed(Place.home(), :ocean), Move { right: 20, down: -22, levels: 1 })
   var to = from.after([move]), glide = Glide.new(from, move, 0s)

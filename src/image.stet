@@ -111,7 +111,7 @@ pub fn Image.part_way(self, to: Image, move: Move, share: F64) -> Image {
   @redrawn((x, y) => {
     (old_x, old_y) = midway.in_old_view(x, y)
     (new_x, new_y) = midway.in_new_view(x, y)
-    later = to.pixel_near(new_x, new_y) else return @pixel_near(old_x, old_y) else blank_pixel
+    later = to.pixel_near(new_x, new_y) else return @pixel_or_edge(old_x, old_y)
     earlier = @pixel_near(old_x, old_y) else return later
     if later == blank_pixel { return earlier }
 
@@ -157,6 +157,12 @@ fn Image.pixel_near(self, across: F64, down: F64) -> Pixel? {
   upper = @at(left, top).toward(@at(right, top), x - x.floor())
   lower = @at(left, bottom).toward(@at(right, bottom), x - x.floor())
   Pixel { color: upper.toward(lower, y - y.floor()), blur: @pixels[top * @width + left].blur }
+}
+
+// A move that reaches beyond this view passes over two corners that neither image has.
+fn Image.pixel_or_edge(self, across: F64, down: F64) -> Pixel {
+  (x, y) = (F64(@width), F64(@height))
+  @pixel_near(across.clamp(-x, x), down.clamp(-y, y)) else panic("the edge is in the image")
 }
 
 // The escape time of the sample that's nearest to the point that's this far from the center.
