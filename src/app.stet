@@ -1,5 +1,6 @@
 // The explorer's state, and what the viewer can do to it. It knows nothing about the terminal.
 import ./drawing { Drawing, slice_fuel }
+import ./flight { next_leg }
 import ./glide { Glide, frame_time }
 import ./grid { Cells, Grid, samples_per_pixel }
 import ./image { Image }
@@ -7,12 +8,26 @@ import ./movement { Move }
 import ./palette { Palette }
 import ./pilot { Course, Pilot, dive_toward, has_seen_enough }
 import ./place { Place }
+import ./search { Search }
+import ./small_copy { Period, SmallCopy, max_period }
 
 // Keys are read in the gap between two slices of work.
 pub const slice_gap = 1ms
 
 // A long dive would look much the same throughout in one set of colors.
 const levels_per_palette = 40
+
+// A search has to give up within 20 seconds, and this leaves time for a slow last slice.
+const search_time = 18s
+
+const no_copy_notice = "No small copy found here."
+
+// What moves the viewer, apart from their own steering.
+pub type Activity =
+  | idle
+  | autopilot(Pilot)
+  | searching(Search, deadline: Duration)
+  | flying(SmallCopy)
 
 // What the image has yet to catch up with. After a jump or a change of colors, it's `useless`.
 type Lag = up_to_date | behind(List<Move>) | useless
@@ -27,15 +42,16 @@ fn Lag.after(take self, move: Move?) -> Lag {
   }
 }
 
-// `notice` is a message to show for a moment.
+// `period` is that of the copy that the viewer is at. `notice` is a message to show for a moment.
 pub type App {
   pub readonly place: Place,
+  pub readonly period: Period? = none,
+  pub readonly activity: Activity = :idle,
   pub readonly drawing: Drawing,
   pub readonly image: Image,
   pub notice: Text = "",
   lag: Lag = :up_to_date,
   palette: Palette = :ocean,
-  pilot: Pilot? = none,
   glide: Glide? = none,
 }
   // Whatever the viewer has done, what's being drawn is the place that they're at.
@@ -60,6 +76,9 @@ pub fn App.fit(edit self, columns: Cells, rows: Cells) {
   @image = Image.blank(grid)
   @lag = :up_to_date
   @glide = none
+  if edit @activity is :searching(under_way, _) {
+    under_way = Search.new(@place, grid, under_way.longest)
+  }
 }
 
 // Whatever was being drawn is abandoned. `move` is the way there, or none for a jump.
@@ -67,6 +86,7 @@ fn App.arrive(edit self, take place: Place, move: Move?) {
   @drawing = Drawing.new(place, @grid())
   @lag = @lag.after(move)
   @place = place
+  @period = none
   @glide = none
 }
 
@@ -85,7 +105,7 @@ pub fn App.catch_up(edit self) {
 fn App.make_move(edit self, move: Move) {
   place = move.destination(@place, @grid()) else {
     @notice = "There's nothing more out there."
-    return @stop_autopilot()
+    return @stop()
   }
 
   @arrive(place, move)
@@ -100,14 +120,14 @@ pub fn App.jump_to(edit self, place: Place) {
   claim @place == place and @grid() == (old self).grid()
   claim leaves_pixels_alone()
 
-  @stop_autopilot()
+  @stop()
   @arrive(place, none)
 }
 
 pub fn App.steer(edit self, move: Move) {
   claim leaves_pixels_alone()
 
-  @stop_autopilot()
+  @stop()
   @make_move(move)
 }
 
@@ -125,9 +145,32 @@ pub fn App.next_palette(edit self) {
   @notice = "Colors: {@palette.name}"
 }
 
-pub fn App.is_on_autopilot(self) -> Bool { @pilot is not none }
-pub fn App.start_autopilot(edit self, seed: u64) { @pilot = Pilot.new(seed) }
-pub fn App.stop_autopilot(edit self) { @pilot = none }
+pub fn App.is_on_autopilot(self) -> Bool { @activity is :autopilot(_) }
+pub fn App.start_autopilot(edit self, seed: u64) { @activity = :autopilot(Pilot.new(seed)) }
+pub fn App.stop(edit self) { @activity = :idle }
+
+// Starts a search, or skips to the end of the flight that one led to.
+pub fn App.go_to_copy(edit self, now: Duration) {
+  claim leaves_pixels_alone()
+
+  match @activity {
+    :idle | :autopilot(_) => @start_search(max_period, now)
+    :searching(_, _) => {}
+    :flying(target) => @skip_to(target)
+  }
+}
+
+fn App.skip_to(edit self, target: SmallCopy) {
+  @stop()
+  if @place != target.place { @arrive(target.place, none) }
+  @period = target.period
+  @glide = none
+}
+
+fn App.start_search(edit self, longest: Period, now: Duration) {
+  if @notice == no_copy_notice { @notice.clear() }
+  @activity = :searching(Search.new(@place, @grid(), longest), now + search_time)
+}
 
 pub fn App.shown(self) -> read Image {
   if @glide is some(under_way) { under_way.shown } else { @image }
@@ -142,7 +185,11 @@ pub fn App.sample_shown_at(self, right: Int, down: Int) -> (Int, Int) {
 // Returns how soon to call `work`, or none if there's nothing to do.
 pub fn App.next_work(self) -> Duration? {
   if not @drawing.is_done or @lag is not :up_to_date { return slice_gap }
-  if @glide is not none or @is_on_autopilot() { frame_time } else { none }
+  match @activity {
+    :idle => if @glide is none { none } else { frame_time }
+    :autopilot(_) | :flying(_) => frame_time
+    :searching(_, _) => slice_gap
+  }
 }
 
 // Whether the autopilot has arrived at this view, and has seen enough of it.
@@ -172,15 +219,18 @@ spec fn App.has_followed(self, course: Course, from: Place, grid: Grid) -> Bool 
 pub fn App.work(edit self, now: Duration, fuel: Size = slice_fuel) {
   proved require fuel <= slice_fuel
 
-  // The viewer is never taken deeper from a picture that's mostly black.
-  claim if (old @drawing).picture.is_mostly_black() { @place.depth <= (old @place).depth }
+  // Only a flight takes the viewer deeper from a picture that's mostly black.
+  claim if (old @drawing).picture.is_mostly_black() and @activity is not :flying(_) {
+    @place.depth <= (old @place).depth
+  }
 
   // Nor does the autopilot stay there. It goes up, or home if it's at the top.
   claim if (old self).is_due_to_fly(now) and (old @drawing).picture.is_mostly_black() {
     @place.depth < (old @place).depth or @place == Place.home()
   }
 
-  // When it's due, it decides from this view, and makes that move. Nothing else moves the viewer.
+  // When it's due, it decides from this view, and makes that move. Nothing else moves the viewer,
+  // apart from a flight.
   claim if (old self).is_due_to_fly(now) {
     any Pilot.decide(_, seen, depth) returned course {
       identical(seen, old @drawing)
@@ -188,7 +238,8 @@ pub fn App.work(edit self, now: Duration, fuel: Size = slice_fuel) {
         and @has_followed(course, old @place, (old self).grid())
     }
   } else {
-    @place == old @place and @is_on_autopilot() == (old self).is_on_autopilot()
+    (@place == old @place or @activity is :flying(_))
+      and @is_on_autopilot() == (old self).is_on_autopilot()
   }
 
   @catch_up()
@@ -197,13 +248,52 @@ pub fn App.work(edit self, now: Duration, fuel: Size = slice_fuel) {
     @glide = none
   }
 
-  if @glide is none and has_seen_enough(@drawing, @place.depth) { @fly(now) }
+  if @glide is none { @carry_on(now, fuel) }
   if not @drawing.is_done {
     @drawing.advance(fuel)
     @image.develop(@drawing.picture, @palette)
   }
 
   if edit @glide is some(under_way) { under_way.update(@image, now) }
+}
+
+fn App.carry_on(edit self, now: Duration, fuel: Size) {
+  match @activity {
+    :idle => {}
+    :autopilot(_) => if has_seen_enough(@drawing, @place.depth) { @fly(now) }
+    :searching(_, _) => @search_on(now, fuel)
+    :flying(target) => if @place.depth < target.place.depth {
+      @fly_toward(target, now)
+    } else {
+      @stop()
+    }
+  }
+}
+
+fn App.search_on(edit self, now: Duration, fuel: Size) {
+  :searching(under_way, deadline) = edit @activity else return
+
+  // It runs on one core, so it gets the fuel of several lanes.
+  if under_way.advance(8 * fuel) is :searching and now < deadline { return }
+
+  target = under_way.best else {
+    @notice = no_copy_notice
+    return @stop()
+  }
+
+  @notice.clear()  // It would hide the flight's own.
+  @fly_toward(target, now)
+}
+
+// Sets off on the next level of a flight.
+fn App.fly_toward(edit self, target: SmallCopy, now: Duration) {
+  (move, place) = next_leg(target, @place, @grid())
+  glide = Glide.new(@image, move, now)
+  @arrive(place, move)
+  if @place == target.place { @period = target.period }
+  @catch_up()
+  @glide = glide
+  @activity = :flying(target)
 }
 
 fn App.fly(edit self, now: Duration) {
@@ -225,7 +315,7 @@ fn App.fly(edit self, now: Duration) {
       or (started.move == Move {} and @place == Place.home())
   }
 
-  edit pilot = @pilot else return
+  :autopilot(pilot) = edit @activity else return
   course = pilot.decide(@drawing, @place.depth)
   move = match course {
     :dive(part) => dive_toward(part, @grid())

@@ -170,7 +170,7 @@ test "whatever came before, the screen ends up as a new drawing of the place" (a
     }
   }
 
-  app.stop_autopilot()
+  app.stop()
   while app.next_work() is not none { app.work(next_second()) }
 
   picture = finished(app.place, grid).picture

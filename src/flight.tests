@@ -4,8 +4,8 @@ import ./search { Search }
 
 fn copy_of_period_three() -> SmallCopy {
   var search = Search.new(Place.home(), Grid.new(80, 22), 3)
-  :over(some(found)) = search.advance(1 << 30) else panic("it wasn't found")
-  found
+  while search.advance(1 << 30) is :searching {}
+  search.best else panic("it wasn't found")
 }
 
 type Levels = Int where 2 <= it <= 5

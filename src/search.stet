@@ -24,11 +24,11 @@ type Scout { orbit: DeepOrbit, slopes: Slopes = Slopes(), is_gone: Bool = false 
 // A heart may be at this offset from the center.
 type Guess { offset: Scaled, least_distance: F64 }
 
-// `over` has the copy that was chosen, if any was found.
-pub type Status = searching | over(SmallCopy?)
+pub type Status = searching | over
 
 // `period` is how far the scouts have come, and `reach` is how near a heart has to be for one to
-// report it. The last of the `guesses` is the nearest to the center.
+// report it. `best` is the answer, once the search is over. The last of the `guesses` is the
+// nearest to the center.
 pub type Search {
   pub readonly place: Place,
   pub readonly grid: Grid,
@@ -74,7 +74,6 @@ pub fn Search.new(place: Place, grid: Grid, longest: Period) -> Search {
 // Does one slice of the work. The answer is the same however the work is sliced.
 pub fn Search.advance(edit self, allowance: Fuel) -> Status {
   claim @place == old @place and @grid == old @grid and @longest == old @longest
-  claim if result is :over(answer) { answer == @best }
 
   var fuel = allowance
   while fuel > 0 {
@@ -87,7 +86,7 @@ pub fn Search.advance(edit self, allowance: Fuel) -> Status {
 
       fuel -= step_fuel(@place.words_needed())
     } else if @best is not none or @scouts.is_empty() or @period >= @longest {
-      return :over(@best)
+      return :over
     } else {
       @send_scouts_on(edit fuel)
     }

@@ -11,7 +11,7 @@ fn found_at(
 ) -> SmallCopy? {
   var search = Search.new(place, on, longest)
   loop {
-    if search.advance(fuel) is :over(answer) { return answer }
+    if search.advance(fuel) is :over { return search.best }
   }
 }
 

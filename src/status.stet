@@ -39,8 +39,12 @@ fn workings(app: App) -> List<Text> {
 }
 
 fn progress(app: App) -> Str {
-  if app.is_on_autopilot() { return "pilot" }
-  if app.drawing.is_done { return "sharp" }
+  match app.activity {
+    :autopilot(_) => return "pilot"
+    :searching(_, _) => return "search"
+    :flying(_) => return "flight"
+    :idle => if app.drawing.is_done { return "sharp" }
+  }
 
   match app.drawing.stride() {
     1 => "●●●●○"
@@ -51,9 +55,15 @@ fn progress(app: App) -> Str {
   }
 }
 
+// A flight's last view is the copy's, but it hasn't arrived until that glide is over.
+fn period(app: App) -> Text {
+  if app.period is some(count) and app.activity is not :flying(_) { "period {count}  " } else { "" }
+}
+
 // A terminal cuts off the end of a long line, so the workings give way to the coordinates.
 pub fn line(app: App, columns: Size) -> Text {
-  (start, end) = ("{progress(app)}  {magnification(app.place)}  ", coordinates(app.place, 8))
+  start = "{progress(app)}  {magnification(app.place)}  {period(app)}"
+  end = coordinates(app.place, 8)
   room = columns - start.char_count() - end.char_count()
   middle = workings(app).first_where(words => words.char_count() <= room) else return start + end
   start + middle + end

@@ -13,11 +13,12 @@ import ./place { Place }
 import ./status
 
 const notice_time = 3s
+const notice_style = Style { color: :yellow, bold: true }
 
 // Each check on a slow terminal paints the picture again, so they mustn't come often.
 const terminal_check_gap = 500ms
 
-const key_hints = "arrows move  +/- zoom  a autopilot  b bookmark  o open  ? help  q quit"
+const key_hints = "arrows move  +/- zoom  a pilot  m copy  b save  o open  ? help  q quit"
 
 // This runs again after every key or timer, so the state changes only inside handlers, apart from
 // `fit` and `catch_up`, which are safe to repeat.
@@ -28,7 +29,8 @@ pub fn show(edit app: App, edit panel: Panel, bookmark_file: Path) {
   is_shown = backlog.is_last_pass(has_dialog: panel is not :closed)
   steering_keys(edit app)
   if is_either_pressed(:char('a'), :char(' ')) { toggle_autopilot(edit app) }
-  if ui.is_pressed(:escape) { app.stop_autopilot() }
+  if ui.is_pressed(:char('m')) { app.go_to_copy(ui.elapsed()) }
+  if ui.is_pressed(:escape) { app.stop() }
   if ui.is_pressed(:char('b')) { panels.save_bookmark(edit app, bookmark_file) }
   if ui.is_pressed(:char('o')) { panel = panels.open_bookmarks(edit app, bookmark_file) }
   if ui.is_pressed(:char('c')) { panel = panels.open_coordinates(app.place) }
@@ -85,9 +87,13 @@ fn level(part: F32) -> u8 { u8((F64(part) + 0.5).to_int_clamped(0, 255)) }
 
 fn status_lines(edit app: App) {
   ui.with_size(height: :fixed(1), (columns, _) => ui.label(status.line(app, columns)))
-  if app.notice.is_empty() { return ui.label(key_hints, style: Style { dim: true }) }
+  if app.notice.is_empty() {
+    :flying(target) = app.activity else return ui.label(key_hints, style: Style { dim: true })
+    ahead = "period {target.period} at {status.magnification(target.place)}"
+    return ui.label("Flying to a copy of {ahead}. Press m to skip there.", style: notice_style)
+  }
 
-  ui.label(app.notice, style: Style { color: :yellow, bold: true })
+  ui.label(app.notice, style: notice_style)
 
   // The timer is named after the notice, so a new notice gets its full time.
   if ui.after(app.notice, notice_time) { app.notice.clear() }
@@ -96,7 +102,7 @@ fn status_lines(edit app: App) {
 fn is_either_pressed(key: Key, other: Key) -> Bool { ui.is_pressed(key) | ui.is_pressed(other) }
 
 fn toggle_autopilot(edit app: App) {
-  if app.is_on_autopilot() { return app.stop_autopilot() }
+  if app.is_on_autopilot() { return app.stop() }
   app.start_autopilot(seed: u64(Random.below(1 << 32)))
 }
 

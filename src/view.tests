@@ -8,7 +8,7 @@ import ./app { slice_gap }
 import ./bookmarks { Bookmark }
 import ./glide { frame_count, frame_time }
 import ./grid { Grid }
-import ./helpers { deeper_copy, place_near }
+import ./helpers { deeper_copy, expect_true_copy, is_near, place_near }
 
 with Fs, Disk, FileInfo, FileControl = FakeDisk.new()
 
@@ -384,6 +384,136 @@ test "a click during a glide goes to the spot that's on the screen" {
   // The autopilot has set off, but the picture has yet to move.
   expect rig.wait(1, gap: frame_time).runs()[11] == whole_set and rig.app.place.depth == 1
   expect rig.press("\x1b[<0;51;12M").contains("-0.1818 +0.0000i")
+}
+
+// Lets time pass until the status line begins with this, and returns how long that took.
+fn Rig.wait_for(edit self, start: Str, gap: Duration = frame_time) -> Duration {
+  var time = 0s
+  while not @status_line().starts_with(start) {
+    if time > 2m { panic("it still says {@status_line()}") }
+    @session.advance(gap)
+    time += gap
+  }
+
+  time
+}
+
+fn Rig.at(place: Place, size: (Int, Int) = (80, 24)) -> Rig {
+  var rig = Rig.new(size)
+  rig.app.jump_to(place)
+  rig
+}
+
+const glide_time = frame_time * frame_count
+
+test "m glides down five levels to the copy of period 3, and then goes on to a smaller one" {
+  set_time_limit(120s)
+  var rig = Rig.new()
+  expect rig.press("m").contains("\nsearch  ×1 ")
+  _ = rig.wait_for("flight  ×2 ")
+  expect rig.notice_after("").starts_with("Flying to a copy of period 3 at ×32.")
+  for level in 2..=5 {
+    expect rig.wait_for("flight  ×{1 << level}  floats") == glide_time
+  }
+
+  expect rig.wait_for("sharp  ×32  period 3  ") == glide_time
+  expect is_near(rig.app.place, "-1.75487766624669276", "0.0")
+  expect rig.notice_after("").starts_with("arrows move") and rig.session.next_timeout() is none
+
+  _ = rig.press("m")
+  _ = rig.wait_for("flight")
+  expect not rig.status_line().contains("period")
+  _ = rig.wait_for("sharp", gap: 1s)
+  expect rig.app.period is some(period) and period > 3 and rig.app.place.depth >= 7
+}
+
+test "m passes over a large bud" {
+  var rig = Rig.at(place_near("-0.125", "0.86", 3))
+  _ = rig.press("m")
+  _ = rig.wait_for("sharp  ×256  period 5  ", gap: 1s)
+  expect is_near(rig.app.place, "-0.04421235770407062", "0.98658097628089277")
+}
+
+fn Rig.skip_to_copy(edit self) {
+  _ = @press("m")
+  _ = @wait_for("flight", gap: slice_gap)
+  _ = @press("m")
+}
+
+test "a flight and a skipped one end at exactly the same place" {
+  set_time_limit(120s)
+  start = place_near("0.0", "1.0", 42)
+  var flown = Rig.at(start), skipped = Rig.at(start)
+  _ = flown.press("m")
+  _ = flown.wait_for("sharp  ×9.6e24  period 35  ", gap: 1s)
+  expect flown.status_line().ends_with("  -0.00000000… +0.99999999…i")
+  expect_true_copy(flown.app.place, 35)
+
+  skipped.skip_to_copy()
+  expect skipped.app.place == flown.app.place and skipped.app.place.depth == 83
+  expect skipped.status_line().starts_with("○○○○○  ×9.6e24  period 35  ")
+}
+
+test "m changes nothing during a search" {
+  var once = Rig.at(place_near("0.25", "0.0", 300), (20, 4)), twice = copy once
+  _ = (once.press("m"), twice.press("m"))
+  _ = (once.wait(2, gap: 5s), twice.wait(2, gap: 5s))
+  expect twice.press("m").contains("search")
+  expect twice.wait_for("○", gap: 1s) == once.wait_for("○", gap: 1s)
+}
+
+test "m says so if it finds nothing, within 20 seconds, and stays put" {
+  start = each(
+    place_near("0.0", "0.0", 10),
+    place_near("2.0", "2.0", 10),
+    place_near("0.25", "0.0", 2000),
+  )
+  var rig = Rig.at(start, (80, 4))
+  _ = rig.press("m")
+  var seconds = 0
+  while rig.status_line().starts_with("search") {
+    _ = rig.wait(1, gap: 1s)
+    seconds += 1
+  }
+
+  expect seconds < 20 and rig.app.place == start
+  expect rig.notice_after("") == "No small copy found here."
+  expect rig.notice_after("m").starts_with("arrows move")
+}
+
+test "p doesn't end a flight, and Esc does" {
+  set_time_limit(120s)
+  var rig = Rig.at(place_near("0.0", "1.0", 42))
+  _ = rig.press("m")
+  before = rig.wait(10, gap: 500ms).runs()[0]
+  expect rig.press("p").contains("Colors: ember")
+  depth = rig.app.place.depth
+  expect rig.wait(2, gap: 500ms).runs()[0] != before and rig.app.place.depth == depth + 1
+
+  _ = rig.press("\x1b")
+  place = rig.app.place
+  expect not rig.wait(10, gap: 3s).text().contains("period")
+  expect rig.app.place == place and 42 < place.depth < 83
+}
+
+test "the period shows until a move" {
+  var rig = Rig.new((40, 10))
+  rig.skip_to_copy()
+  rig.session.resize((50, 12))
+  _ = rig.press("pcc??\x1b")
+  expect rig.status_line().contains("period 3")
+  _ = rig.press(each("l", "+", "-", "0", "\x1b[<0;9;4M"))
+  expect not rig.status_line().contains("period")
+}
+
+test "a search goes by the picture that a resize leaves" {
+  // The copy of period 3 is only in the wider picture.
+  var rig = Rig.at(place_near("-0.9", "0.0", 1))
+  _ = rig.press("m")
+  is_resized = each(false, true)
+  if is_resized { rig.session.resize((40, 24)) }
+  _ = rig.wait_for("flight")
+  expect rig.app.activity is :flying(target) and (target.period == 3) != is_resized
 }
 
 test "? lists the keys" {
