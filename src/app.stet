@@ -116,12 +116,13 @@ spec fn leaves_pixels_alone() -> Bool {
   Image.blank never called and Image.after never called and Image.develop never called
 }
 
-pub fn App.jump_to(edit self, place: Place) {
-  claim @place == place and @grid() == (old self).grid()
+pub fn App.jump_to(edit self, place: Place, period: Period? = none) {
+  claim @place == place and @period == period and @grid() == (old self).grid()
   claim leaves_pixels_alone()
 
   @stop()
   @arrive(place, none)
+  @period = period
 }
 
 pub fn App.steer(edit self, move: Move) {

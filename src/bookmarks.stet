@@ -3,8 +3,10 @@ import file_details
 import io
 import json { Json }
 import ./place { Place }
+import ./small_copy { Period }
 
-pub data Bookmark { saved: Moment, place: Place }
+// It has a period if it was saved where a flight ended.
+pub data Bookmark { saved: Moment, place: Place, period: Period? = none }
 
 // The oldest comes first.
 pub data Shelf { bookmarks: List<Bookmark> }

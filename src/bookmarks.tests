@@ -38,6 +38,13 @@ test "the file's format doesn't change" {
   expect io.read_text(file) == first_version
 }
 
+test "a period is kept beside a bookmark from before there were any" {
+  io.save(file, first_version)
+  with_period = Bookmark { ..at(deeper_copy(1123)), period: 451 }
+  add(file, with_period)
+  expect load(file) == [at(Place.home()), with_period]
+}
+
 test "a file that can't be read as bookmarks is reported and left alone" {
   damaged: Text = each(
     "shopping list",
@@ -52,6 +59,8 @@ test "a file that can't be read as bookmarks is reported and left alone" {
     first_version.replace(`"whole":-1`, `"whole":9223372036854775807`),
     first_version.replace("[0,0]", "[0,0,0]"),
     first_version.replace("[0,0]", "[0,4503599627370496]"),
+    first_version.replace(`"place"`, `"period":0,"place"`),
+    first_version.replace(`"place"`, `"period":100001,"place"`),
     first_version.replace(`"depth"`, `"name":"from a later version","depth"`),
   )
   io.save(file, damaged)

@@ -17,9 +17,12 @@ pub type Panel =
 
 pub fn save_bookmark(edit app: App, file: Path) {
   claim bookmarks.add called
-  claim before bookmarks.add(_, bookmark) { bookmark.place == old app.place }
+  claim before bookmarks.add(_, bookmark) {
+    bookmark.place == old app.place and bookmark.period == old app.period
+  }
 
-  bookmarks.add(file, Bookmark { saved: Clock.now(), place: app.place }) catch e {
+  here = Bookmark { saved: Clock.now(), place: app.place, period: app.period }
+  bookmarks.add(file, here) catch e {
     app.notice = "Not saved: {explain(file, () => fail e)}"
     return
   }
@@ -123,7 +126,7 @@ fn bookmark_list(saved: [Bookmark], edit selected: Size, edit app: App) -> Bool 
     selected = ui.list("saved", saved.size, selected, n => ui.label(describe(saved[n])))
     ui.label("Enter go there  Esc close", style: Style { dim: true })
     if ui.is_pressed(:enter) {
-      app.jump_to(saved[selected].place)
+      app.jump_to(saved[selected].place, saved[selected].period)
       stays_open = false
     }
 
@@ -135,5 +138,10 @@ fn bookmark_list(saved: [Bookmark], edit selected: Size, edit app: App) -> Bool 
 
 fn describe(bookmark: Bookmark) -> Text {
   zoom = status.magnification(bookmark.place).pad_end(12)
-  "{time.date(bookmark.saved)}  {zoom}  {status.coordinates(bookmark.place, 14)}"
+  spot = match bookmark.period {
+    some(period) => "period {period}  {status.coordinates(bookmark.place, 6)}"
+    none => status.coordinates(bookmark.place, 14)
+  }
+
+  "{time.date(bookmark.saved)}  {zoom}  {spot}"
 }

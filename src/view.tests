@@ -454,6 +454,31 @@ test "a flight and a skipped one end at exactly the same place" {
   expect skipped.status_line().starts_with("○○○○○  ×9.6e24  period 35  ")
 }
 
+test "a bookmark keeps the period of a copy, and only there" {
+  var first = Rig.at(place_near("0.0", "1.0", 42))
+  _ = first.press("b")
+  first.skip_to_copy()
+  _ = first.press("b")
+
+  var second = Rig.new()
+  listing = second.press("o")
+  expect listing.contains("×9.6e24       period 35  -0.000000… +0.999999…i")
+  expect listing.contains("×4.3e12       +0.00000000000000… +1.00000000000000…i")
+  _ = second.press("\r")
+  expect second.app.place == first.app.place and second.status_line().contains(" period 35 ")
+
+  _ = second.press("lb")
+  expect not second.status_line().contains("period")
+  expect bookmarks.load(file).map(bookmark => bookmark.period) == [none, 35, none]
+}
+
+test "the list has room for the longest period" {
+  var rig = Rig.new()
+  place = Place.home().at_depth(400_000)
+  rig.panel = :bookmarks([Bookmark { saved: Moment.epoch(), place, period: 100_000 }], 0)
+  expect rig.frame().text().contains("period 100000  -0.750000… +0.000000…i")
+}
+
 test "m changes nothing during a search" {
   var once = Rig.at(place_near("0.25", "0.0", 300), (20, 4)), twice = copy once
   _ = (once.press("m"), twice.press("m"))
