@@ -10,6 +10,7 @@ import ./pilot { Course, Pilot, dive_toward, has_seen_enough }
 import ./place { Place }
 import ./search { Search }
 import ./small_copy { Period, SmallCopy, max_period }
+import ./tour { Tour, longest_period, rest_time }
 
 // Keys are read in the gap between two slices of work.
 pub const slice_gap = 1ms
@@ -22,12 +23,15 @@ const search_time = 18s
 
 const no_copy_notice = "No small copy found here."
 
-// What moves the viewer, apart from their own steering.
+// What moves the viewer, apart from their own steering. A tour goes through all but the first in
+// turn, and only a tour has the last two.
 pub type Activity =
   | idle
   | autopilot(Pilot)
   | searching(Search, deadline: Duration)
   | flying(SmallCopy)
+  | awaiting_picture
+  | resting(until: Duration)
 
 // What the image has yet to catch up with. After a jump or a change of colors, it's `useless`.
 type Lag = up_to_date | behind(List<Move>) | useless
@@ -52,6 +56,7 @@ pub type App {
   pub notice: Text = "",
   lag: Lag = :up_to_date,
   palette: Palette = :ocean,
+  tour: Tour? = none,
   glide: Glide? = none,
 }
   // Whatever the viewer has done, what's being drawn is the place that they're at.
@@ -147,25 +152,42 @@ pub fn App.next_palette(edit self) {
 }
 
 pub fn App.is_on_autopilot(self) -> Bool { @activity is :autopilot(_) }
-pub fn App.start_autopilot(edit self, seed: u64) { @activity = :autopilot(Pilot.new(seed)) }
-pub fn App.stop(edit self) { @activity = :idle }
+pub fn App.is_on_tour(self) -> Bool { @tour is not none }
+pub fn App.stop(edit self) { (@activity, @tour) = (:idle, none) }
+
+pub fn App.start_autopilot(edit self, seed: u64) {
+  (@activity, @tour) = (:autopilot(Pilot.new(seed)), none)
+}
+
+pub fn App.start_tour(edit self, seed: u64) {
+  @tour = Tour.new(seed)
+  @start_dive()
+}
+
+fn App.start_dive(edit self) {
+  if edit @tour is some(route) { @activity = :autopilot(route.set_off(@place.depth)) }
+}
 
 // Starts a search, or skips to the end of the flight that one led to.
 pub fn App.go_to_copy(edit self, now: Duration) {
   claim leaves_pixels_alone()
 
-  match @activity {
-    :idle | :autopilot(_) => @start_search(max_period, now)
-    :searching(_, _) => {}
-    :flying(target) => @skip_to(target)
-  }
+  if @activity is :flying(target) { return @skip_to(target) }
+  if @activity is :searching(_, _) and not @is_on_tour() { return }
+
+  @stop()
+  @start_search(max_period, now)
 }
 
 fn App.skip_to(edit self, target: SmallCopy) {
-  @stop()
+  @end_flight()
   if @place != target.place { @arrive(target.place, none) }
   @period = target.period
   @glide = none
+}
+
+fn App.end_flight(edit self) {
+  @activity = if @is_on_tour() { :awaiting_picture } else { :idle }
 }
 
 fn App.start_search(edit self, longest: Period, now: Duration) {
@@ -188,7 +210,7 @@ pub fn App.next_work(self) -> Duration? {
   if not @drawing.is_done or @lag is not :up_to_date { return slice_gap }
   match @activity {
     :idle => if @glide is none { none } else { frame_time }
-    :autopilot(_) | :flying(_) => frame_time
+    :autopilot(_) | :flying(_) | :awaiting_picture | :resting(_) => frame_time
     :searching(_, _) => slice_gap
   }
 }
@@ -266,8 +288,12 @@ fn App.carry_on(edit self, now: Duration, fuel: Size) {
     :flying(target) => if @place.depth < target.place.depth {
       @fly_toward(target, now)
     } else {
-      @stop()
+      @end_flight()
     }
+    :awaiting_picture => if has_seen_enough(@drawing, @place.depth) {
+      @activity = :resting(now + rest_time)
+    }
+    :resting(until) => if now >= until { @start_dive() }
   }
 }
 
@@ -279,11 +305,20 @@ fn App.search_on(edit self, now: Duration, fuel: Size) {
 
   target = under_way.best else {
     @notice = no_copy_notice
-    return @stop()
+    return if @is_on_tour() { @start_new_route(now) } else { @stop() }
   }
 
   @notice.clear()  // It would hide the flight's own.
   @fly_toward(target, now)
+}
+
+// The way home is just a fade.
+fn App.start_new_route(edit self, now: Duration) {
+  glide = Glide.new(@image, Move {}, now)
+  @arrive(Place.home(), none)
+  @catch_up()
+  @glide = glide
+  @start_dive()
 }
 
 // Sets off on the next level of a flight.
@@ -318,6 +353,11 @@ fn App.fly(edit self, now: Duration) {
 
   :autopilot(pilot) = edit @activity else return
   course = pilot.decide(@drawing, @place.depth)
+  if edit @tour is some(route) {
+    route.pass(@place.depth)
+    if route.is_deep_enough and course is :dive(_) { return @start_search(longest_period, now) }
+  }
+
   move = match course {
     :dive(part) => dive_toward(part, @grid())
     :back_out(levels) => Move { levels: -levels }

@@ -1,5 +1,5 @@
 import tasks
-import ./helpers { black_percent, finished, place_near }
+import ./helpers { black_percent, expect_true_copy, finished, place_near }
 import ./survey { survey }
 
 fn flying_from(place: Place, seed: u64 = 1, size: (Cells, Cells) = (24, 8)) -> App {
@@ -138,6 +138,70 @@ test "the screen stays where it is when the autopilot's move is refused" {
   expect app.shown() == app.image
 }
 
+fn touring_from(place: Place, seed: u64 = 1) -> App {
+  var app = flying_from(place)
+  app.start_tour(seed)
+  app
+}
+
+fn App.work_until(edit self, is_there: fn(App) -> Bool) {
+  while not is_there(self) { @work(next_second()) }
+}
+
+test "a tour dives ten levels, flies to a copy, waits for its picture, rests and goes on" {
+  set_time_limit(120s)
+  var app = touring_from(place_near("0.0", "1.0", 5), seed: each(1, 2))
+  app.work_until(it => not it.is_on_autopilot())
+  expect app.activity is :searching(_, _) and app.place.depth == 15
+
+  app.work_until(it => it.activity is :flying(_))
+  app.go_to_copy(next_second())
+  (place, period) = (app.place, app.period else panic("it isn't at a copy"))
+  expect_true_copy(place, period)
+
+  // However long that takes, the rest is yet to come.
+  while not app.drawing.is_done {
+    expect app.activity is :awaiting_picture
+    app.work(next_second())
+  }
+
+  start = next_second()
+  for time in [0s, 1s, 2999ms] { app.work(start + time) }
+  expect app.activity is :resting(_) and app.place == place
+  app.work(start + 3s)
+  expect app.is_on_autopilot()
+
+  app.work_until(it => not it.is_on_autopilot())
+  expect app.place.depth == place.depth + 10 and app.is_on_tour()
+}
+
+test "a tour doesn't search a view that the autopilot would back out of" {
+  var app = touring_from(Place.home())
+  app.arrive(place_near("0.6", "0.6", 10), none)
+  app.work_until(it => not it.is_on_autopilot())
+  expect app.activity is :searching(_, _) and app.place.depth < 10 and app.shows_a_feature()
+}
+
+test "a tour starts again from the whole set if the periods are too high" {
+  set_time_limit(120s)
+
+  // The lowest period here is about 2,100, which m would fly to.
+  var app = touring_from(place_near("0.0", "1.0", 2620))
+  app.work_until(it => it.activity is :searching(_, _))
+  while app.activity is :searching(_, _) { app.work(0s) }
+  expect app.place == Place.home() and app.is_on_tour()
+
+  app.work_until(it => it.activity is :searching(_, _))
+  expect app.place.depth == 10
+}
+
+test "a tour doesn't wait for ever for a slow picture" {
+  var app = touring_from(place_near("0.25", "0.0", 100))
+  app.end_flight()
+  for _ in 0..326 { app.work(0s, fuel: 2000) }
+  expect app.activity is :resting(_) and not app.drawing.is_done
+}
+
 type Small = Int where 1 <= it <= 6
 type Step = Int where -2 <= it <= 2
 
@@ -148,6 +212,8 @@ type Action =
   | resize(Small, Small)
   | recolor
   | start_autopilot
+  | go_to_copy
+  | start_tour
   | work(slices: Small)
 
 type Actions = List<Action> where it.size <= 12
@@ -166,6 +232,8 @@ test "whatever came before, the screen ends up as a new drawing of the place" (a
       }
       :recolor => app.next_palette()
       :start_autopilot => app.start_autopilot(1)
+      :go_to_copy => app.go_to_copy(next_second())
+      :start_tour => app.start_tour(1)
       :work(slices) => for _ in 0..2 * slices { app.work(next_second()) }
     }
   }

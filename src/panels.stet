@@ -85,7 +85,8 @@ const key_descriptions = [
   ("+ and -", "zoom in and out"),
   ("click, wheel", "dive into a spot, zoom around it"),
   ("a, Space", "start or stop the autopilot"),
-  ("m", "fly to a small copy, or skip there"),
+  ("m", "fly to a small copy of the set"),
+  ("t", "start or stop a tour of copies"),
   ("b", "bookmark this view"),
   ("o", "open a bookmark"),
   ("c", "show the coordinates in full"),

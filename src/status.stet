@@ -39,11 +39,13 @@ fn workings(app: App) -> List<Text> {
 }
 
 fn progress(app: App) -> Str {
+  if app.is_on_tour() { return "tour" }
+
   match app.activity {
     :autopilot(_) => return "pilot"
     :searching(_, _) => return "search"
     :flying(_) => return "flight"
-    :idle => if app.drawing.is_done { return "sharp" }
+    :idle | :awaiting_picture | :resting(_) => if app.drawing.is_done { return "sharp" }
   }
 
   match app.drawing.stride() {

@@ -18,7 +18,7 @@ const notice_style = Style { color: :yellow, bold: true }
 // Each check on a slow terminal paints the picture again, so they mustn't come often.
 const terminal_check_gap = 500ms
 
-const key_hints = "arrows move  +/- zoom  a pilot  m copy  b save  o open  ? help  q quit"
+const key_hints = "arrows move  +/- zoom  a pilot  m copy  t tour  b save  o open  ? help  q quit"
 
 // This runs again after every key or timer, so the state changes only inside handlers, apart from
 // `fit` and `catch_up`, which are safe to repeat.
@@ -30,6 +30,7 @@ pub fn show(edit app: App, edit panel: Panel, bookmark_file: Path) {
   steering_keys(edit app)
   if is_either_pressed(:char('a'), :char(' ')) { toggle_autopilot(edit app) }
   if ui.is_pressed(:char('m')) { app.go_to_copy(ui.elapsed()) }
+  if ui.is_pressed(:char('t')) { toggle_tour(edit app) }
   if ui.is_pressed(:escape) { app.stop() }
   if ui.is_pressed(:char('b')) { panels.save_bookmark(edit app, bookmark_file) }
   if ui.is_pressed(:char('o')) { panel = panels.open_bookmarks(edit app, bookmark_file) }
@@ -102,9 +103,15 @@ fn status_lines(edit app: App) {
 fn is_either_pressed(key: Key, other: Key) -> Bool { ui.is_pressed(key) | ui.is_pressed(other) }
 
 fn toggle_autopilot(edit app: App) {
-  if app.is_on_autopilot() { return app.stop() }
-  app.start_autopilot(seed: u64(Random.below(1 << 32)))
+  if app.is_on_autopilot() and not app.is_on_tour() { return app.stop() }
+  app.start_autopilot(draw_seed())
 }
+
+fn toggle_tour(edit app: App) {
+  if app.is_on_tour() { app.stop() } else { app.start_tour(draw_seed()) }
+}
+
+fn draw_seed() -> u64 { u64(Random.below(1 << 32)) }
 
 fn steering_keys(edit app: App) {
   if is_either_pressed(:left, :char('h')) { app.pan(-1, 0) }

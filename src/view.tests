@@ -4,7 +4,7 @@ import io
 import screen_io { ScreenIo }
 import system { FakeDisk }
 import tasks
-import ./app { slice_gap }
+import ./app { Activity, slice_gap }
 import ./bookmarks { Bookmark }
 import ./glide { frame_count, frame_time }
 import ./grid { Grid }
@@ -541,9 +541,100 @@ test "a search goes by the picture that a resize leaves" {
   expect rig.app.activity is :flying(target) and (target.period == 3) != is_resized
 }
 
+table Going   | key: Str | word: Str {
+  pilot       | "a"      | "pilot"
+  search      | "m"      | "search"
+  flight      | "m"      | "flight"
+  tour_dive   | "t"      | "tour"
+  tour_search | "t"      | "tour"
+  tour_flight | "t"      | "tour"
+  tour_rest   | "t"      | "tour"
+}
+
+fn Going.is_reached(self, activity: Activity) -> Bool {
+  match self {
+    :pilot | :tour_dive => activity is :autopilot(_)
+    :search | :tour_search => activity is :searching(_, _)
+    :flight | :tour_flight => activity is :flying(_)
+    :tour_rest => activity is :resting(_)
+  }
+}
+
+// There's a bookmark of the whole set.
+fn Rig.in_the_middle_of(going: Going) -> Rig {
+  var rig = Rig.new((20, 6))
+  _ = rig.press("b")
+  rig.app.jump_to(place_near("0.0", "1.0", 6))
+  _ = rig.press(going.key)
+  while not going.is_reached(rig.app.activity) {
+    expect rig.status_line().starts_with("tour") == (going.word == "tour")
+    _ = rig.wait(1, gap: 1s)
+  }
+
+  expect rig.status_line().starts_with(going.word)
+  rig
+}
+
+test "Esc, steering, 0 and a bookmark end whatever is going, and then nothing moves" {
+  set_time_limit(120s)
+  var rig = Rig.in_the_middle_of(each(Going.all))
+  _ = rig.press(each("\x1b", "h", "\x1b[A", "+", "-", "0", "o\r", "\x1b[<0;9;2M", "\x1b[<65;9;2M"))
+  place = rig.app.place
+  _ = rig.wait(30, gap: 1s)
+  expect rig.app.place == place and rig.app.activity is :idle and not rig.app.is_on_tour()
+}
+
+test "the other keys and a resize don't end it" {
+  set_time_limit(120s)
+  going = each(Going.all)
+  var rig = Rig.in_the_middle_of(going)
+  _ = rig.press("bcco\x1b")
+  _ = rig.press("p??")
+  rig.session.resize((24, 7))
+  expect rig.status_line().starts_with(going.word) and going.is_reached(rig.app.activity)
+
+  depth = rig.app.place.depth
+  _ = rig.wait(20, gap: 1s)
+  expect rig.app.place.depth > depth
+}
+
+// What the status line begins with after a key, where "" is for nothing going.
+table word_after(going: Going, key: Str) -> Str {
+  :pilot                       | "a" => ""
+  _                            | "a" => "pilot"
+  :flight                      | "m" => ""
+  :tour_flight                 | "m" => "tour"
+  _                            | "m" => "search"
+  :pilot or :search or :flight | _   => "tour"
+  _                            | _   => ""
+}
+
+test "a, m and t take over from each other" {
+  set_time_limit(120s)
+  (going, key) = (each(Going.all), each("a", "m", "t"))
+  var rig = Rig.in_the_middle_of(going)
+  place = rig.app.place
+  _ = rig.press(key)
+  expect rig.status_line().starts_with(word_after(going, key))
+  expect (rig.app.activity is :idle) == word_after(going, key).is_empty()
+  if key == "m" and going is :flight | :tour_flight {
+    expect_true_copy(rig.app.place, rig.app.period else panic("it didn't skip"))
+  } else {
+    expect rig.app.place == place
+  }
+}
+
+test "the hints have every key in 80 columns" {
+  var rig = Rig.new()
+  hints = rig.notice_after("")
+  expect hints.contains("m copy  t tour") and hints.ends_with("q quit")
+}
+
 test "? lists the keys" {
   var rig = Rig.new()
-  expect rig.press("?").contains("start or stop the autopilot")
+  help = rig.press("?")
+  expect help.contains("fly to a small copy of the set") and help.contains("tour of copies")
+  expect help.contains("start or stop the autopilot")
   expect not rig.press(each("?", "\x1b")).contains("Keys")
 }
 
