@@ -21,8 +21,8 @@ const scout_fuel = 30
 // It's gone once its orbit has escaped, or been caught by a cycle.
 type Scout { orbit: DeepOrbit, slopes: Slopes = Slopes(), is_gone: Bool = false }
 
-// A heart may be at this offset from the center.
-type Guess { offset: Scaled, least_distance: F64 }
+// A heart may be within `doubt` ticks of this offset from the center.
+type Guess { offset: Scaled, doubt: F64 }
 
 pub type Status = searching | over
 
@@ -80,10 +80,7 @@ pub fn Search.advance(edit self, allowance: Fuel) -> Status {
     if @homing is not none {
       @home_in(edit fuel)
     } else if @guesses.pop() is some(guess) {
-      if guess.least_distance < @distance(@best) {
-        @homing = Homing.new(@place, guess.offset, @period)
-      }
-
+      if @is_worth_trying(guess) { @homing = Homing.new(@place, guess.offset, @period) }
       fuel -= step_fuel(@place.words_needed())
     } else if @best is not none or @scouts.is_empty() or @period >= @longest {
       return :over
@@ -101,7 +98,7 @@ fn Search.home_in(edit self, edit fuel: Fuel) {
     :under_way => return
     :lost => {}
     :found(found) => {
-      is_nearest = @distance(found) < @distance(@best)
+      is_nearest = @best is not some(other) or @distance(found) < @distance(other)
       if is_nearest and is_wanted(found, @place, @grid, @longest) { @best = found }
     }
   }
@@ -109,10 +106,20 @@ fn Search.home_in(edit self, edit fuel: Fuel) {
   @homing = none
 }
 
-// How far a heart is from the center, on the scale of the first view.
-fn Search.distance(self, found: SmallCopy?) -> F64 {
-  (found else return F64.infinity()).offset_from(@place).shifted(@place.depth).size()
+// Deep down, homing takes seconds, so it isn't spent on a heart that can't be the answer.
+fn Search.is_worth_trying(self, guess: Guess) -> Bool {
+  (re, im) = guess.offset.shifted(@place.tick_shift()).to_floats()
+  if re.abs() - guess.doubt > F64(@grid.width / 2 * @grid.pitch) { return false }
+  if im.abs() - guess.doubt > F64(@grid.height / 2 * @grid.pitch) { return false }
+
+  found = @best else return true
+  is_another = in_ticks(found.offset_from(@place).minus(guess.offset), @place) > guess.doubt
+  is_another and re.hypot(im) - guess.doubt < @distance(found)
 }
+
+fn in_ticks(offset: Scaled, place: Place) -> F64 { offset.shifted(place.tick_shift()).size() }
+
+fn Search.distance(self, found: SmallCopy) -> F64 { in_ticks(found.offset_from(@place), @place) }
 
 // Takes every scout through one more iteration.
 fn Search.send_scouts_on(edit self, edit fuel: Fuel) {
@@ -125,14 +132,12 @@ fn Search.send_scouts_on(edit self, edit fuel: Fuel) {
     z = scout.orbit.z(@reference)
     (re, im) = z.to_floats()
     scout.is_gone = re * re + im * im > escape_norm or scout.slopes.by_z.exponent < caught_exponent
-    if scout.slopes.near_miss(z, @reach) is some(miss) {
-      // A guess is seldom out by as much as it's moved from its scout.
-      offset = scout.orbit.offset.minus(miss)
-      least_distance = offset.shifted(@place.depth).size() - miss.shifted(@place.depth).size()
-      @guesses.push(Guess { offset, least_distance })
+    if scout.slopes.near_miss(z, @reach) is some((miss, bend)) {
+      doubt = 2.0 * bend * in_ticks(miss, @place)
+      @guesses.push(Guess { offset: scout.orbit.offset.minus(miss), doubt })
     }
   }
 
   @scouts.retain(scout => not scout.is_gone)
-  @guesses.sort_by(guess => -guess.least_distance)
+  @guesses.sort_by(guess => -in_ticks(guess.offset, @place))
 }

@@ -108,3 +108,14 @@ test "whatever it finds is a true copy, in the picture and at least two levels d
   expect (found.place.im.to_float() - place.im.to_float()).abs() < spacing * F64(screen.height / 2)
   expect found.place.depth >= place.depth + 2
 }
+
+test "it doesn't home in on a heart that's outside the picture, or on one heart twice" {
+  var search = Search.new(place_near("0.0", "1.0", each(40..44)), usual, max_period), homings = 0
+  loop {
+    was_homing = search.homing is not none
+    if search.advance(1) is :over { break }
+    if search.homing is not none and not was_homing { homings += 1 }
+  }
+
+  expect homings == 1 and search.best is not none
+}

@@ -30,12 +30,14 @@ pub fn Slopes.step(edit self, z: Scaled) {
 pub fn Slopes.miss(self, z: Scaled) -> Scaled? { z.over(@by_c) }
 
 // The same, but only if that's within `reach`, and z is straight enough for it to mean much. An
-// orbit that's escaping has a steep slope too, but it bends away as fast as it's followed.
-pub fn Slopes.near_miss(self, z: Scaled, reach: Scaled) -> Scaled? {
+// orbit that's escaping has a steep slope too, but it bends away as fast as it's followed. This
+// also returns the bend, which is about twice the share by which the answer is out.
+pub fn Slopes.near_miss(self, z: Scaled, reach: Scaled) -> (Scaled, F64)? {
   if not z.is_smaller_than(@by_c.times(reach)) { return none }
 
   miss = try @miss(z)
-  if @by_c_c.times(miss).is_smaller_than(@by_c.times(Scaled(most_bend, 0.0))) { miss } else { none }
+  bend = (try @by_c_c.times(miss).over(@by_c)).size()
+  if bend < most_bend { (miss, bend) } else { none }
 }
 
 // The usual estimate of a body's size is 1 over this, where the whole set's is 1.
