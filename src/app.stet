@@ -271,9 +271,16 @@ pub fn App.work(edit self, now: Duration, fuel: Size = slice_fuel) {
     @glide = none
   }
 
-  if @glide is none { @carry_on(now, fuel) }
+  // A search shares the slice with the drawing, so the keys wait no longer for both.
+  share = if @activity is :searching(_, _) and not @drawing.is_done {
+    fuel.ceil_div(2)
+  } else {
+    fuel
+  }
+
+  if @glide is none { @carry_on(now, share) }
   if not @drawing.is_done {
-    @drawing.advance(fuel)
+    @drawing.advance(share)
     @image.develop(@drawing.picture, @palette)
   }
 
