@@ -62,6 +62,8 @@ const repeats: List<(Text, Text, Text)> = [
   ("", "0\x1b[H", ""),
   ("", "p", ""),
   ("", "a ", ""),
+  ("", "m", ""),
+  ("", "tm", ""),
   ("", "cc??", ""),
   ("", "o", ""),
   ("", "x\t\r", ""),

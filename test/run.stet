@@ -3,44 +3,9 @@ import exec
 import file_details
 import io
 import tasks
-import extra/tui
+import ./copies
 import ./launch { program, start_on_terminal }
-
-// `screen` is a terminal emulator, which plays the program's output.
-type Run { child: exec.Child, screen: tui.Pane }
-
-fn Run.start(columns: u16 = 160, rows: u16 = 50) -> Run {
-  child = start_on_terminal("{program()}", (columns, rows))
-  var run = Run { child, screen: tui.Pane.new(columns, rows, 0) }
-  run.press("", "sharp  ×1 ")
-  run
-}
-
-// Types the keys, and waits until the screen shows `text`.
-fn Run.press(edit self, keys: Str, text: Str, patience: Duration = 30s) {
-  deadline = Clock.monotonic() + patience
-  terminal = Exec.stream(@child, :input) else panic("it has no terminal")
-  terminal.add(keys.bytes)
-  while not @screen.frame(0).text().contains(text) {
-    output = tasks.limit_waits(patience, () => terminal.next()) catch _ { none }
-    if output is some(bytes) and Clock.monotonic() < deadline {
-      _ = @screen.push(bytes)
-    } else {
-      panic("it didn't show {text} in {patience}, but {@screen.frame(0).text()}")
-    }
-  }
-}
-
-fn Run.quit(take self) {
-  terminal = Exec.stream(@child, :input) else panic("it has no terminal")
-  terminal.add("q".bytes)
-
-  // Read to the end, since it can't end while the terminal's buffer is full.
-  while tasks.limit_waits(10s, () => terminal.next()) is not none {}
-  if not exec.wait_for_end(@child) is :exited(0) { panic("it didn't end cleanly") }
-}
-
-const bookmark_file: Path = "dive-bookmarks.json"
+import ./viewer { Run, bookmark_file, save_only_bookmark, usual_delay }
 
 fn saved_places() -> List<Text> {
   io.read_text(bookmark_file).split_text(`"place":`).map(rest => rest.cut_text(`"depth"`).0)
@@ -99,15 +64,6 @@ fn colors_are_needed_only_to_draw() {
   if not complaint.contains("--nonsense") { panic("it said {complaint}") }
 }
 
-// A number of quarters as a bookmark has it, with words enough for this depth.
-fn coordinate(quarters: Int, depth: Size) -> Text {
-  fraction = "{quarters.floor_mod(4) << 50}{",0".repeat(depth / 52 + 2)}"
-  "\{\"whole\":{quarters.floor_div(4)},\"fraction\":[{fraction}]}"
-}
-
-// A key takes some 30 ms to show on an idle machine.
-const usual_delay = 300ms
-
 // A view that takes minutes or hours to draw. The coordinates are in quarters.
 data SlowView {
   re: Int,
@@ -130,40 +86,27 @@ const slow_views: List<SlowView> = [
   SlowView { re: 0, im: 4, depth: 100_000, magnification: "×9.9e30102" },
 ]
 
-// Reads the screen for a while, since the program stops drawing if nobody does.
-fn Run.watch(edit self, time: Duration) {
-  deadline = Clock.monotonic() + time
-  terminal = Exec.stream(@child, :input) else panic("it has no terminal")
-  while Clock.monotonic() < deadline {
-    output = tasks.limit_waits(deadline - Clock.monotonic(), () => terminal.next()) catch _ { none }
-    if output is some(bytes) { _ = @screen.push(bytes) }
-  }
-}
-
-fn Run.time_key(edit self, key: Str, text: Str) -> Duration {
-  @watch(200ms)
-  if @screen.frame(0).text().contains("sharp") { panic("there's no drawing to interrupt") }
+fn time_key(edit run: Run, key: Str, text: Str) -> Duration {
+  run.watch(200ms)
+  if run.text().contains("sharp") { panic("there's no drawing to interrupt") }
 
   start = Clock.monotonic()
-  @press(key, text, patience: 2s)
+  run.press(key, text, patience: 2s)
   Clock.monotonic() - start
 }
 
 fn keys_interrupt(view: SlowView) {
-  (re, im) = (coordinate(view.re, view.depth), coordinate(view.im, view.depth))
-  place = "\{\"re\":{re},\"im\":{im},\"depth\":{view.depth}}"
-  io.save(bookmark_file, `{"bookmarks":[{"saved":"2027-01-01T00:00:00Z","place":` + place + `}]}`)
-
+  save_only_bookmark(view.re, view.im, view.depth)
   var run = Run.start(view.size.0, view.size.1)
   run.press("o", "Bookmarks")
   run.press("\r", "○  {view.magnification}")
 
   var delays = List<Duration>()
   for name in ["ember", "forest", "orchid", "silver"] {
-    delays.push(run.time_key("p", "Colors: {name}"))
+    delays.push(time_key(edit run, "p", "Colors: {name}"))
   }
 
-  delays.push(run.time_key("0", "  ×1 "))
+  delays.push(time_key(edit run, "0", "  ×1 "))
   run.quit()
 
   // The middle delay is judged, since a busy machine may hold up any one key.
@@ -188,4 +131,7 @@ fn main() {
   colors_are_needed_only_to_draw()
   for view in slow_views { keys_interrupt(view) }
   autopilot_leaves_the_stripe()
+  copies.a_deep_copy_is_drawn()
+  copies.keys_interrupt_a_search()
+  copies.going_home_ends_a_search().quit()
 }
