@@ -8,7 +8,7 @@ import ./movement { Move }
 import ./palette { Palette }
 import ./pilot { Course, Pilot, dive_toward, has_seen_enough }
 import ./place { Place }
-import ./search { Search }
+import ./search { Search, is_wanted }
 import ./small_copy { Period, SmallCopy, max_period }
 import ./tour { Tour, longest_period, rest_time }
 
@@ -62,6 +62,16 @@ pub type App {
   // Whatever the viewer has done, what's being drawn is the place that they're at.
   claim @drawing.place() == @place
 
+  // A search is of the picture that they're looking at.
+  claim if @activity is :searching(under_way, _) {
+    under_way.place == @place and under_way.grid == @drawing.picture.grid
+  }
+
+  // A flight never passes its copy's level, and at that level it's on the heart.
+  claim if @activity is :flying(target) {
+    @place.depth < target.place.depth or (@place == target.place and @period == target.period)
+  }
+
 // It has one cell until `fit` is called.
 pub fn App.new() -> App {
   grid = Grid.new(1, 1)
@@ -86,8 +96,13 @@ pub fn App.fit(edit self, columns: Cells, rows: Cells) {
   }
 }
 
+spec fn App.is_after_a_copy(self) -> Bool { @activity is :searching(_, _) | :flying(_) }
+spec fn App.is_stopped(self) -> Bool { @activity is :idle and not @is_on_tour() }
+
 // Whatever was being drawn is abandoned. `move` is the way there, or none for a jump.
 fn App.arrive(edit self, take place: Place, move: Move?) {
+  proved require not @is_after_a_copy()
+
   @drawing = Drawing.new(place, @grid())
   @lag = @lag.after(move)
   @place = place
@@ -108,6 +123,8 @@ pub fn App.catch_up(edit self) {
 }
 
 fn App.make_move(edit self, move: Move) {
+  proved require not @is_after_a_copy()
+
   place = move.destination(@place, @grid()) else {
     @notice = "There's nothing more out there."
     return @stop()
@@ -123,6 +140,7 @@ spec fn leaves_pixels_alone() -> Bool {
 
 pub fn App.jump_to(edit self, place: Place, period: Period? = none) {
   claim @place == place and @period == period and @grid() == (old self).grid()
+  claim @is_stopped()
   claim leaves_pixels_alone()
 
   @stop()
@@ -131,6 +149,8 @@ pub fn App.jump_to(edit self, place: Place, period: Period? = none) {
 }
 
 pub fn App.steer(edit self, move: Move) {
+  claim @is_stopped()
+  claim if @place != old @place { @period is none }
   claim leaves_pixels_alone()
 
   @stop()
@@ -170,6 +190,12 @@ fn App.start_dive(edit self) {
 
 // Starts a search, or skips to the end of the flight that one led to.
 pub fn App.go_to_copy(edit self, now: Duration) {
+  claim if (old @activity) is :flying(target) {
+    @place == target.place and @period == target.period and not @is_after_a_copy()
+  } else {
+    @place == old @place and @activity is :searching(_, _)
+  }
+
   claim leaves_pixels_alone()
 
   if @activity is :flying(target) { return @skip_to(target) }
@@ -238,9 +264,42 @@ spec fn App.has_followed(self, course: Course, from: Place, grid: Grid) -> Bool 
   }
 }
 
+// A tour that's deep enough searches a view in place of diving from it.
+spec fn App.has_searched_instead(self, course: Course, from: Place) -> Bool {
+  course is :dive(_)
+    and @place == from
+    and @tour is some(route)
+    and route.is_deep_enough
+    and @activity is :searching(under_way, _)
+    and under_way.longest == 2000
+}
+
 // Does one short slice of work.
 pub fn App.work(edit self, now: Duration, fuel: Size = slice_fuel) {
   proved require fuel <= slice_fuel
+
+  // Once the viewer has stopped everything, nothing moves them or starts again.
+  claim if (old self).is_stopped() { @is_stopped() and @place == old @place }
+
+  // A search only moves them by setting off for a copy that it was to look for, or on a tour, by
+  // going home.
+  claim if (old @activity) is :searching(under_way, _) {
+    if @activity is :flying(target) {
+      is_wanted(target, old @place, (old self).grid(), under_way.longest)
+        and @place.depth == (old @place).depth + 1
+    } else {
+      @place == old @place or (@is_on_tour() and @place == Place.home())
+    }
+  }
+
+  // A flight goes down a level at a time, and ends on its copy, with that period.
+  claim if (old @activity) is :flying(target) {
+    if @activity is :flying(same) {
+      same == target and (@place == old @place or @place.depth == (old @place).depth + 1)
+    } else {
+      @place == target.place and @period == target.period
+    }
+  }
 
   // Only a flight takes the viewer deeper from a picture that's mostly black.
   claim if (old @drawing).picture.is_mostly_black() and @activity is not :flying(_) {
@@ -253,16 +312,17 @@ pub fn App.work(edit self, now: Duration, fuel: Size = slice_fuel) {
   }
 
   // When it's due, it decides from this view, and makes that move. Nothing else moves the viewer,
-  // apart from a flight.
+  // apart from a search or a flight.
   claim if (old self).is_due_to_fly(now) {
     any Pilot.decide(_, seen, depth) returned course {
       identical(seen, old @drawing)
         and depth == (old @place).depth
-        and @has_followed(course, old @place, (old self).grid())
+        and (@has_followed(course, old @place, (old self).grid())
+          or @has_searched_instead(course, old @place))
     }
-  } else {
-    (@place == old @place or @activity is :flying(_))
-      and @is_on_autopilot() == (old self).is_on_autopilot()
+  } else if not (old self).is_after_a_copy() {
+    @place == old @place
+      and (@is_on_autopilot() == (old self).is_on_autopilot() or (old @activity) is :resting(_))
   }
 
   @catch_up()
@@ -322,6 +382,7 @@ fn App.search_on(edit self, now: Duration, fuel: Size) {
 // The way home is just a fade.
 fn App.start_new_route(edit self, now: Duration) {
   glide = Glide.new(@image, Move {}, now)
+  @activity = :idle
   @arrive(Place.home(), none)
   @catch_up()
   @glide = glide
@@ -332,6 +393,7 @@ fn App.start_new_route(edit self, now: Duration) {
 fn App.fly_toward(edit self, target: SmallCopy, now: Duration) {
   (move, place) = next_leg(target, @place, @grid())
   glide = Glide.new(@image, move, now)
+  @activity = :idle
   @arrive(place, move)
   if @place == target.place { @period = target.period }
   @catch_up()
@@ -348,7 +410,8 @@ fn App.fly(edit self, now: Duration) {
     any Pilot.decide(_, seen, depth) returned course {
       identical(seen, old @drawing)
         and depth == (old @place).depth
-        and @has_followed(course, old @place, (old self).grid())
+        and (@has_followed(course, old @place, (old self).grid())
+          or @has_searched_instead(course, old @place))
     }
   }
 
