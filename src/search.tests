@@ -1,4 +1,4 @@
-import ./helpers { expect_true_copy, is_near, place_near }
+import ./helpers { deep_copy, deeper_copy, expect_true_copy, is_near, place_near }
 import ./small_copy { max_period }
 
 const usual = Grid.new(80, 22)
@@ -48,6 +48,14 @@ test "near i it finds copies twice as deep" {
 test "it finds a copy whose size is beyond an F64's range" {
   set_time_limit(120s)
   _ = expect_found(place_near("0.0", "1.0", 1202), period: 963, level: 2403)
+}
+
+test "the buds on a deep copy are passed over too" {
+  set_time_limit(120s)
+  (start, period) = each((deep_copy(98), 41), (deeper_copy(1123), 451))
+  found = found_at(start) else panic("none was found")
+  expect found.period >= 3 * period and found.place.depth >= start.depth + 2
+  expect_true_copy(found.place, found.period)
 }
 
 test "there's none in a view that's all inside or all outside" {
