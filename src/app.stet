@@ -368,7 +368,7 @@ fn App.search_on(edit self, now: Duration, fuel: Size) {
   :searching(under_way, deadline) = edit @activity else return
 
   // It runs on one core, so it gets the fuel of several lanes.
-  if under_way.advance(8 * fuel) is :searching and now < deadline { return }
+  if now < deadline and under_way.advance(8 * fuel) is :searching { return }
 
   target = under_way.best else {
     @notice = no_copy_notice

@@ -82,7 +82,7 @@ pub fn Search.advance(edit self, allowance: Fuel) -> Status {
     } else if @guesses.pop() is some(guess) {
       if @is_worth_trying(guess) { @homing = Homing.new(@place, guess.offset, @period) }
       fuel -= step_fuel(@place.words_needed())
-    } else if @best is not none or @scouts.is_empty() or @period >= @longest {
+    } else if @best is not none or not @can_go_on() {
       return :over
     } else {
       @send_scouts_on(edit fuel)
@@ -90,6 +90,12 @@ pub fn Search.advance(edit self, allowance: Fuel) -> Status {
   }
 
   :searching
+}
+
+// A heart's orbit stays within 2 of 0, so a copy's level is less than 4 times its period. That ends
+// a search at once where even one iteration would take most of a second.
+fn Search.can_go_on(self) -> Bool {
+  not @scouts.is_empty() and @period < @longest and @place.depth < 4 * @longest
 }
 
 fn Search.home_in(edit self, edit fuel: Fuel) {

@@ -127,3 +127,13 @@ test "it doesn't home in on a heart that's outside the picture, or on one heart 
 
   expect homings == 1 and search.best is not none
 }
+
+test "it ends at once where no copy could be deep enough" {
+  var search = Search.new(place_near("0.0", "1.0", 4).at_depth(1_000_000), usual, max_period)
+  expect search.advance(1) is :over and search.best is none
+}
+
+test "it still finds the copies at the tip, which are the deepest for their periods" {
+  found = found_at(place_near("-2.0", "0.0", 200), longest: 102) else panic("none was found")
+  expect found.period == 102 and found.place.depth == 402
+}
