@@ -62,8 +62,10 @@
 - In a glide, the two views share their colors, so no edge shows between them.
 - A resize during a search starts it again on the new picture, with the time that's left.
 - A flight brings the heart to the center within four levels, and keeps the colors that I chose.
+  If I narrow the terminal before then, the heart may be off the screen for part of one glide.
+- A flight's notice stays in place of the hints until it ends. Other notices cover it for a moment.
+- A search gives up after 18 seconds. If it has found a copy by then, it flies to that one.
 - The period shows once the flight's last glide is over. A resize or a refused move keeps it.
-- A bookmark's period is taken on trust when the file is read, if it's from 1 to 100,000.
 - Once a tour has been ten levels down, it searches the first view that the autopilot would dive
   from, even if it had to back out to find one. A new route counts its ten levels from the top.
 - If the status line is too long, the arithmetic and the iterations are shortened, and then dropped.
