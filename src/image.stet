@@ -1,6 +1,5 @@
 // The colored pixels on the screen. After a move they start as the last view, shifted and scaled,
 // and each is replaced once the new picture is at least as sharp there.
-import arrays
 import ./grid { Grid, samples_per_pixel }
 import ./movement { Move }
 import ./palette { Color, Coloring, Palette, black }
@@ -43,7 +42,7 @@ pub fn Image.develop(edit self, picture: Picture, palette: Palette) {
     y = start / @width
     for x, edit pixel in row {
       if blur_at(picture, x, y) is some(blur) and blur <= pixel.blur {
-        counts = arrays.map(picture.pixel_samples(x, y), escape_time)
+        counts = escape_times(picture.pixel_samples(x, y))
         pixel = Pixel { color: average(counts, coloring), blur, counts }
       }
     }
@@ -58,11 +57,13 @@ fn blur_at(picture: Picture, x: Int, y: Int) -> Size? {
   if picture.best_at(right, bottom) is :unknown { none } else { picture.blur }
 }
 
-fn escape_time(sample: Sample) -> F64 {
-  match sample {
-    :escaped(count) => count
-    :inside | :unknown => no_escape
+fn escape_times(samples: [Sample; 4]) -> [F64; 4] {
+  var counts = [no_escape; 4]
+  for n, sample in samples {
+    if sample is :escaped(count) { counts[n] = count }
   }
+
+  counts
 }
 
 fn average(counts: [F64; 4], coloring: Coloring) -> Color {
@@ -96,9 +97,10 @@ pub fn Image.after(self, moves: [Move]) -> Image {
   stretch = zoom.to_int_clamped(1, first_stride)
   @redrawn((x, y) => {
     pixel = @pixel_near(right + x / zoom, down + y / zoom) else return blank_pixel
-    counts = arrays.map(sample_spots, ((across, below)) => {
-      @count_near(right + (x + across) / zoom, down + (y + below) / zoom)
-    })
+    var counts = [no_escape; 4]
+    for n, (across, below) in sample_spots {
+      counts[n] = @count_near(right + (x + across) / zoom, down + (y + below) / zoom)
+    }
 
     Pixel { ..pixel, blur: min(pixel.blur * stretch, first_stride), counts }
   })

@@ -1,5 +1,4 @@
 // The colors for escape times.
-import arrays
 import ./picture { Picture }
 
 // Each part runs from 0 to 255.
@@ -69,7 +68,9 @@ pub fn Exposure.position(self, count: F64) -> F64 {
 pub type Coloring { exposure: Exposure, ring: [Color; 8] }
 
 pub fn Coloring.of(picture: Picture, palette: Palette) -> Coloring {
-  Coloring { exposure: Exposure.of(picture), ring: arrays.map(palette.ring, Color.of_hex) }
+  var ring = [black; 8]
+  for n, code in palette.ring { ring[n] = Color.of_hex(code) }
+  Coloring { exposure: Exposure.of(picture), ring }
 }
 
 pub fn Coloring.is_fitted(self) -> Bool { @exposure.is_fitted }
