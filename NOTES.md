@@ -1,16 +1,16 @@
 # Notes
 
 ## Open questions
-1. What should `m` do while a tour is searching? The ticket says that `m` changes nothing during a
-   search, and also that it takes over from a tour except in a flight. It takes over, since the
-   status line says `tour` then, and not `search`.
-2. Should a flight wait for each view to sharpen, as the autopilot does? It doesn't, since it has to
-   carry on through slow views. So it takes one glide for each level, and slow views go by blurred.
+1. Should a save replace a bookmark whose line in the list only looks the same? The ticket goes by
+   what the list shows, but the list cuts coordinates short, so deep down, quite different places
+   have the same line. Replacing one would lose it, against rule 2. So both stay, and a bookmark is
+   only replaced if its magnification and coordinates are exactly the same.
 
 ## Rules that must always hold
 1. A bookmark takes me back to exactly the same coordinates, however deep they are.
-2. Saving a bookmark never loses one that I already had. A file with anything in it is never
-   replaced, except by all of its bookmarks and then the new one.
+2. Saving a bookmark never loses one that I already had, though it takes the place of any of exactly
+   the same view. A file with anything in it is never replaced, except by all of its bookmarks of
+   other views, in their order and with their dates, and then the new one.
 3. Neighboring cells never collapse onto the same number: the precision goes up first.
 4. What I see is the Mandelbrot set, whichever arithmetic drew it.
 5. A key always interrupts the drawing, however slow the view is, and even after another has been
@@ -23,6 +23,8 @@
    with just the period shown, however deep it is.
 10. A key interrupts a search, a flight or a tour as promptly as it does the drawing. Once I've ended
     one, nothing more moves me.
+11. However often I save one view, the list has it once. How I got back to it makes no difference.
+12. After a save, the list's top line opens the view that I saved.
 
 ## Other rules
 - The center stays within 3 of 0 on each axis, and zooming out stops at the first view.
@@ -63,6 +65,9 @@
 - A resize during a search starts it again on the new picture, with the time that's left.
 - A flight brings the heart to the center within four levels, and keeps the colors that I chose.
   If I narrow the terminal before then, the heart may be off the screen for part of one glide.
+- A flight takes one glide for each level and doesn't wait for the picture, so slow views go by
+  blurred.
+- `m` takes over from a tour that's searching.
 - A flight's notice stays in place of the hints until it ends. Other notices cover it for a moment.
 - A search gives up after 18 seconds. If it has found a copy by then, it flies to that one.
 - The period shows once the flight's last glide is over. A resize or a refused move keeps it.
@@ -70,6 +75,9 @@
   from, even if it had to back out to find one. A new route counts its ten levels from the top.
 - If the status line is too long, the arithmetic and the iterations are shortened, and then dropped.
 - Bookmarks are listed newest first, with their date in UTC. To remove one, edit the file.
+- Newest means last in the file, whatever the dates say. That also decides whose period is kept when
+  a save replaces several bookmarks.
+- A save that replaces any says `Bookmarked ×2 again in` and the file's name.
 - A regular file of no bytes has no bookmarks. `o` says so and leaves it empty, and `b` saves into it.
 - Any other file that doesn't hold bookmarks, even one with only a newline, is reported and never
   overwritten. So is a pipe or a device, which isn't read.
