@@ -16,6 +16,13 @@ pub spec fn units(number: Fixed) -> Int {
   number.whole * weight(number.fraction.size) + words_value(number.fraction)
 }
 
+// Whether they're the same number, in units of the longer one's last place.
+pub spec fn is_equal(one: Fixed, other: Fixed) -> Bool {
+  words = max(one.fraction.size, other.fraction.size)
+  units(one) * weight(words - one.fraction.size)
+    == units(other) * weight(words - other.fraction.size)
+}
+
 // What a 1 is worth if this many words follow it.
 pub spec fn weight(words: Int) -> Int {
   claim result >= 1
@@ -104,6 +111,23 @@ pub fn Fixed.with_words(self, words: Size) -> Fixed {
   }
 
   Fixed { whole: @whole, fraction }
+}
+
+// Unlike `==`, this doesn't mind if one of them ends with more words of 0.
+pub fn Fixed.has_same_value(self, other: Fixed) -> Bool {
+  claim result == is_equal(self, other)
+
+  spec words = max(@words(), other.words())
+  spec own = @with_words(words)
+  spec others = other.with_words(words)
+  proof if units(own) == units(others) { units_are_unique(own, others) }
+  prove if own == others { units(own) == units(others) }
+
+  common = min(@words(), other.words())
+  @whole == other.whole
+    and @fraction[..common] == other.fraction[..common]
+    and @fraction[common..].all(word => word == 0)
+    and other.fraction[common..].all(word => word == 0)
 }
 
 pub fn Fixed.plus(self, other: Fixed) -> Fixed {

@@ -53,6 +53,20 @@ test "more words keep the value" (whole: i16, fraction: List<Word>, extra: u8) {
   expect longer.with_words(number.words()) == number
 }
 
+// With so few digits, two numbers often have the same value.
+type Bit = Int where 0 <= it <= 1
+type FewBits = List<Bit> where it.size <= 3
+
+test "values are compared exactly, whatever their lengths" (
+  wholes: (Bit, Bit),
+  bits: (FewBits, FewBits),
+) {
+  a = Fixed { whole: -wholes.0, fraction: bits.0.map(bit => Word(bit)) }
+  b = Fixed { whole: -wholes.1, fraction: bits.1.map(bit => Word(bit)) }
+  expect a.has_same_value(b)
+    == (exact_units(a).shl(52 * b.words()) == exact_units(b).shl(52 * a.words()))
+}
+
 test "a tiny number of either sign keeps its digits as a float" (count: i32, shift: u16) {
   (mantissa, exponent) = Fixed.of_ratio(count, shift, 1300).to_float_parts()
   expect mantissa.ldexp(exponent + shift) == F64(count)

@@ -1,6 +1,6 @@
 // Where the viewer is: an exact center and a depth, whatever the terminal's size.
 import json { Json }
-import ./fixed { Fixed, unit_of, units, units_are_unique, weight, word_bits }
+import ./fixed { Fixed, is_equal, unit_of, units, units_are_unique, weight, word_bits }
 
 // Distances within a view are whole numbers of ticks, and this many bits of them make up
 // `1 / 2^depth`.
@@ -38,6 +38,13 @@ pub fn Place.home() -> Place {
 pub fn Place.at(re: Fixed, im: Fixed, depth: Size) -> Place? {
   if re.words() != words_for(depth) or im.words() != re.words() { return none }
   if is_in_reach(re) and is_in_reach(im) { Place { re, im, depth } } else { none }
+}
+
+// Unlike `==`, this doesn't mind the spare words that a trip deeper down leaves behind.
+pub fn Place.is_same_view(self, other: Place) -> Bool {
+  claim result == (@depth == other.depth and is_equal(@re, other.re) and is_equal(@im, other.im))
+
+  @depth == other.depth and @re.has_same_value(other.re) and @im.has_same_value(other.im)
 }
 
 // A tick is `1 / 2^tick_shift`.

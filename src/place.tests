@@ -24,6 +24,22 @@ test "zooming out and in again returns to the same place" (moves: List<Move>) {
   expect start.at_depth(0).at_depth(start.depth) == start
 }
 
+test "a trip deeper down comes back to the same view, unless it moved by even a tick" (
+  moves: List<Move>,
+  levels: u8,
+) {
+  start = after_moves(moves)
+  below = start.at_depth(start.depth + levels)
+  back = below.at_depth(start.depth)
+  expect back.is_same_view(start) and start.is_same_view(back)
+  expect below.is_same_view(start) == (levels == 0)
+
+  for offset in [Offset { re: 1, im: 0 }, Offset { re: 0, im: -1 }] {
+    beside = (below.moved(offset) else continue).at_depth(start.depth)
+    expect not beside.is_same_view(start) and not start.is_same_view(beside)
+  }
+}
+
 test "the center stays near the set" {
   unit = 1 << 24
   expect Place.home().moved(Offset { re: -2 * unit, im: 0 })?.re.to_float() == -2.75
