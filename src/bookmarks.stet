@@ -5,7 +5,7 @@ import json { Json }
 import ./place { Place }
 import ./small_copy { Period }
 
-// It has a period if it was saved where a flight ended.
+// It has a period if its view was ever saved where a flight ended.
 pub data Bookmark { saved: Moment, place: Place, period: Period? = none }
 
 // The oldest comes first.
@@ -41,21 +41,57 @@ fn parse(contents: [u8]?) -> List<Bookmark> {
   json.decode_saved<Shelf>(text).bookmarks
 }
 
-// Fails if the old contents can't be read, since replacing them might destroy bookmarks.
-fn with_added(contents: [u8]?, bookmark: Bookmark) -> List<u8> {
-  // What's written is all that the file held before, and then exactly this bookmark.
+// The new bookmark takes the place of all those of its view. That goes by the exact coordinates,
+// since the list cuts them short, and shows the same line for quite different places.
+fn after_saving(held: [Bookmark], new: Bookmark) -> List<Bookmark> {
+  // The other views' bookmarks stay as they were, and this one comes after them.
+  claim result.last() is some(last) and last.place == new.place and last.saved == new.saved
+  claim result[..result.size - 1] == held.filter(other => not other.place.is_same_view(new.place))
+
+  // The view is there just once.
+  claim result.count(kept => kept.place.is_same_view(new.place)) == 1
+
+  // It has its own period, or else that of the newest one that it replaces that has one.
+  claim result.last()?.period == (new.period else newest_period(held, new.place))
+
+  // Every view that had a bookmark still has one, with a period if it had one.
+  claim every earlier in held {
+    any kept in result {
+      kept.place.is_same_view(earlier.place) and (earlier.period is none or kept.period is not none)
+    }
+  }
+
+  donor = held.last_where(other => other.place.is_same_view(new.place) and other.period is not none)
+  others = held.filter(other => not other.place.is_same_view(new.place))
+  others + [Bookmark { ..new, period: new.period else donor?.period }]
+}
+
+spec fn newest_period(held: [Bookmark], view: Place) -> Period? {
+  last = held.last() else return none
+  if last.place.is_same_view(view) and last.period is not none { return last.period }
+  newest_period(held[..held.size - 1], view)
+}
+
+// Returns the new contents, and whether the view was there already. Fails if the old contents can't
+// be read, since replacing them might destroy bookmarks.
+fn with_added(contents: [u8]?, bookmark: Bookmark) -> (List<u8>, Bool) {
+  // What's written is exactly what saving this bookmark makes of all that the file held before.
   claim if contents is none {
-    succeeds and json.spells(result, Shelf { bookmarks: [bookmark] })
+    succeeds and json.spells(result.0, Shelf { bookmarks: [bookmark] }) and not result.1
   }
 
   claim if parse(contents) returns held {
-    succeeds and json.spells(result, Shelf { bookmarks: held + [bookmark] })
+    succeeds
+      and json.spells(result.0, Shelf { bookmarks: after_saving(held, bookmark) })
+      and result.1 == held.any(other => other.place.is_same_view(bookmark.place))
   }
 
   // Nothing at all is written for contents that can't be read.
   claim if succeeds { parse(contents) returns _ }
 
-  json.encode(Shelf { bookmarks: parse(contents) + [bookmark] }).into_bytes()
+  held = parse(contents)
+  text = json.encode(Shelf { bookmarks: after_saving(held, bookmark) })
+  (text.into_bytes(), held.any(other => other.place.is_same_view(bookmark.place)))
 }
 
 pub fn load(file: Path) -> List<Bookmark> {
@@ -69,11 +105,19 @@ pub fn load(file: Path) -> List<Bookmark> {
   parse(opened.read_all())
 }
 
-pub fn add(file: Path, bookmark: Bookmark) {
+// Returns whether it replaced any bookmarks of the same view.
+pub fn add(file: Path, bookmark: Bookmark) -> Bool {
   // The file is only changed by an update, which takes turns and replaces it all at once.
   claim never uses files except [io.update]
   claim if succeeds { io.update returned _ }
   claim before with_added(_, added) { added == bookmark }
 
-  io.update(file, wait: longest_wait, contents => with_added(contents, bookmark))
+  var is_again = false
+  io.update(file, wait: longest_wait, contents => {
+    (text, has_replaced) = with_added(contents, bookmark)
+    is_again = has_replaced
+    text
+  })
+
+  is_again
 }

@@ -14,7 +14,7 @@ test "there are none before the first is saved" { expect load(file) == [] }
 test "a file of no bytes has none, and stays empty until one is saved" {
   io.save(file, "")
   expect load(file) == [] and io.read_text(file) == ""
-  add(file, at(Place.home()))
+  _ = add(file, at(Place.home()))
   expect load(file) == [at(Place.home())]
 }
 
@@ -25,7 +25,7 @@ test "a device isn't taken for an empty file" {
 
 test "bookmarks come back exactly, in order, at any depth" {
   places: List<Place> = [deeper_copy(1123), Place.home(), deeper_copy(1123).at_depth(100_000)]
-  for place in places { add(file, at(place)) }
+  for place in places { _ = add(file, at(place)) }
   expect load(file).map(bookmark => bookmark.place) == places
 }
 
@@ -34,14 +34,14 @@ const first_version = `{"bookmarks":[{"saved":"1970-01-01T00:00:00.000Z","place"
   + `"depth":0}}]}`
 
 test "the file's format doesn't change" {
-  add(file, at(Place.home()))
+  _ = add(file, at(Place.home()))
   expect io.read_text(file) == first_version
 }
 
 test "a period is kept beside a bookmark from before there were any" {
   io.save(file, first_version)
   with_period = Bookmark { ..at(deeper_copy(1123)), period: 451 }
-  add(file, with_period)
+  _ = add(file, with_period)
   expect load(file) == [at(Place.home()), with_period]
 }
 
@@ -77,11 +77,11 @@ test "several savers at once all keep their bookmarks" {
 
 test "a crash or a failing disk during a save loses nothing that was saved" {
   earlier = [at(deeper_copy(1123)), at(Place.home())]
-  for bookmark in earlier { add(file, bookmark) }
+  for bookmark in earlier { _ = add(file, bookmark) }
 
   latest = at(Place.home().at_depth(7))
   is_saved = simulate(() => sim.with_crashes(() => {
-    add(file, latest) catch _ { return false }
+    _ = add(file, latest) catch _ { return false }
     true
   }))
 

@@ -22,12 +22,13 @@ pub fn save_bookmark(edit app: App, file: Path) {
   }
 
   here = Bookmark { saved: Clock.now(), place: app.place, period: app.period }
-  bookmarks.add(file, here) catch e {
+  is_again = bookmarks.add(file, here) catch e {
     app.notice = "Not saved: {explain(file, () => fail e)}"
     return
   }
 
-  app.notice = "Bookmarked {status.magnification(app.place)} in {file.display()}"
+  again = if is_again { " again" } else { "" }
+  app.notice = "Bookmarked {status.magnification(app.place)}{again} in {file.display()}"
 }
 
 // The file is read each time, since another copy of the program may have added to it.

@@ -1,9 +1,11 @@
 import colors
 import file_details
 import io
+import json
 import screen_io { ScreenIo }
 import system { FakeDisk }
 import tasks
+import time
 import ./app { Activity, slice_gap }
 import ./bookmarks { Bookmark }
 import ./glide { frame_count, frame_time }
@@ -288,6 +290,124 @@ test "a file of no bytes has no bookmarks, and can be saved to" {
 // Returns the screen's last line afterward, which is where a notice goes.
 fn Rig.notice_after(edit self, keys: Str) -> Text {
   @press(keys).lines().last() else panic("the screen has no rows")
+}
+
+// Opens the list and closes it again. Returns its lines from the top, with single spaces.
+fn Rig.listing(edit self) -> List<Text> {
+  screen = @press("o")
+  _ = @press("q")
+  screen.lines().filter_map(line => {
+    inside = try line.split_text("│").get(1)
+    if inside.contains("×") { inside.words().list().join(" ") } else { none }
+  })
+}
+
+fn today() -> Text { "{time.date(Clock.now())}" }
+
+// Writes a file as an older version might have. Each place comes with a day of January 2027.
+fn save_old_file(entries: [(Int, Place)]) {
+  held = entries.map(((day, place)) => {
+    saved = time.parse("2027-01-{day.zero_pad(2)}T00:00:00Z") else panic("there's no such day")
+    Bookmark { saved, place }
+  })
+
+  io.save(file, json.encode(bookmarks.Shelf { bookmarks: held }))
+}
+
+test "saving a view three times lists it once" {
+  var rig = Rig.new()
+  expect rig.notice_after("b") == "Bookmarked ×1 in dive-bookmarks.json"
+  for _ in 0..2 {
+    expect rig.notice_after("b") == "Bookmarked ×1 again in dive-bookmarks.json"
+  }
+
+  expect rig.listing() == ["{today()} ×1 -0.7500 +0.0000i"] and bookmarks.load(file).size == 1
+}
+
+test "a view that's saved again goes to the top, and the others keep their order" {
+  var rig = Rig.new()
+  for keys in ["b", "+b", "lb", "0b"] {
+    expect rig.notice_after(keys).contains("again") == (keys == "0b")
+  }
+
+  expect rig.listing() == [
+    "{today()} ×1 -0.7500 +0.0000i",
+    "{today()} ×2 -0.5795 +0.0000i",
+    "{today()} ×2 -0.7500 +0.0000i",
+  ]
+}
+
+test "an old file's doubles stay until that view is saved again" {
+  at_i = place_near("0.0", "1.0", 10)
+  save_old_file([(1, Place.home()), (2, at_i), (3, Place.home()), (4, at_i)])
+  before = io.read_text(file)
+  var rig = Rig.new()
+  expect rig.listing().size == 4 and io.read_text(file) == before
+
+  _ = rig.press("b")
+  expect rig.listing() == [
+    "{today()} ×1 -0.7500 +0.0000i",
+    "2027-01-04 ×1,024 +0.0000000 +1.0000000i",
+    "2027-01-02 ×1,024 +0.0000000 +1.0000000i",
+  ]
+}
+
+test "how I got back to a view makes no difference" {
+  var rig = Rig.new()
+  down_and_up = "+".repeat(45) + "-".repeat(45)
+  (before, between) = each(("", down_and_up), (down_and_up, "0"), ("", "lkhj"), ("l", "0+ll-"))
+  _ = rig.press("{before}b{between}")
+  expect rig.notice_after("b").contains("again") and rig.listing().size == 1
+}
+
+test "saving a copy again keeps its period" {
+  var rig = Rig.new()
+  _ = rig.press("m")
+  _ = rig.wait_for("sharp  ×32  period 3  ", gap: 1s)
+  _ = rig.press("b+-")
+  expect not rig.status_line().contains("period")
+  expect rig.notice_after("b") == "Bookmarked ×32 again in dive-bookmarks.json"
+  expect rig.listing() is [only] and only.contains("period 3")
+
+  _ = rig.press("o\r")
+  expect rig.status_line().contains("period 3")
+}
+
+test "a deep bookmark that's saved again still opens at exactly that place" {
+  deep = place_near("0.0", "1.0", 1202)
+  save_old_file([(1, deep)])
+  var rig = Rig.new()
+  _ = rig.press("o\rb0")
+  expect rig.listing() is [only] and only.starts_with("{today()} ×6.8e361 ")
+
+  _ = rig.press("o\r")
+  expect rig.app.place == deep
+}
+
+test "two runs on one file replace each other's bookmarks" {
+  var first = Rig.new(), second = Rig.new()
+  _ = first.press("b")
+  expect second.notice_after("+b-b").contains("again")
+
+  lines: List<Text> = ["{today()} ×1 -0.7500 +0.0000i", "{today()} ×2 -0.7500 +0.0000i"]
+  expect first.listing() == lines and second.listing() == lines
+}
+
+test "places that only look the same in the list are both kept" {
+  // The second is a step to the side 60 levels down, seen from there or from the top.
+  var rig = Rig.new()
+  (down, up) = ("+".repeat(60), "-".repeat(60))
+  (before, between) = each((down, "h"), ("", "{down}h{up}"))
+  _ = rig.press("{before}b")
+  first = rig.app.place
+  expect not rig.notice_after("{between}b").contains("again")
+  second = rig.app.place
+  expect rig.listing() is [upper, lower] and upper == lower
+
+  _ = rig.press("0o\r")
+  expect rig.app.place == second
+  _ = rig.press("o\x1b[B\r")
+  expect rig.app.place == first
 }
 
 test "a file with only a newline is left alone" {

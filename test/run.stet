@@ -17,14 +17,15 @@ fn bookmark_survives_a_restart() {
   first.press("a", "pilot  ×4 ")
   first.press("{"+".repeat(400)}lkb", "Bookmarked")
   first.quit()
+  before = saved_places()
 
   var second = Run.start()
   second.press("o", "Bookmarks")
-  second.press("\rb", "Bookmarked")
+  second.press("\rb", " again in ")
   second.quit()
 
   places = saved_places()
-  if places.size != 3 or places[1] != places[2] { panic("the place changed: {places}") }
+  if places.size != 2 or places[1] != before[1] { panic("the place changed: {before} {places}") }
 }
 
 // Nobody ever writes to this pipe, so reading it would wait for ever.
