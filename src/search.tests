@@ -1,4 +1,5 @@
 import ./helpers { deep_copy, deeper_copy, expect_true_copy, is_near, place_near }
+import ./place { Offset }
 import ./small_copy { max_period }
 
 const usual = Grid.new(80, 22)
@@ -43,6 +44,17 @@ test "near i it finds copies twice as deep" {
     "-0.000000000000101758341022072218147845",
     "0.999999999999796070581975553846954427",
   )
+}
+
+// This heart is near to half way between two last digits, so a small error rounds it the other way.
+test "a copy's place is the same to the last digit, wherever it's found from" {
+  hearts = [(8, 14, 15), (8, 28, 20), (10, 7, 0)].map(((depth, right, up)) => {
+    offset = Offset { re: right * usual.pitch, im: up * usual.pitch }
+    from = place_near("-0.77568377", "0.13646737", depth).moved(offset) else panic("it's in reach")
+    expect_found(from, period: 23, level: 14)
+  })
+
+  expect hearts[0] == hearts[1] and hearts[1] == hearts[2]
 }
 
 test "it finds a copy whose size is beyond an F64's range" {

@@ -90,7 +90,8 @@ fn Homing.finish_try(edit self, z: Scaled) -> Progress {
   // One word more than the copy's place has takes up the rounding along the orbit.
   words = words_for(level)
   if @current.c.words() > words and miss.exponent < -words * word_bits - 4 {
-    return if @current.as_copy(z, level, @period) is some(found) { :found(found) } else { :lost }
+    found = @current.as_copy(z, miss, level, @period) else return :lost
+    return :found(found)
   }
 
   correction = if @last is some(last) {
@@ -117,9 +118,11 @@ fn Homing.finish_try(edit self, z: Scaled) -> Progress {
 const closer_bits = 32
 
 // Says what a try has arrived at, once it's right to the last digit.
-fn Try.as_copy(self, z: Scaled, level: Size, period: Period) -> SmallCopy? {
+fn Try.as_copy(self, z: Scaled, miss: Scaled, level: Size, period: Period) -> SmallCopy? {
   if z.exponent > @closest - closer_bits or not @slopes.is_cardioid() { return none }
 
-  heart = @c.rounded(words_for(level))
+  // What's left of the miss could tip the rounding, and a bookmark of this copy has to be the same
+  // view wherever the search began.
+  heart = @c.minus(Point.of_scaled(miss, @c.words())).rounded(words_for(level))
   SmallCopy { place: try Place.at(heart.re, heart.im, level), period }
 }
