@@ -28,6 +28,22 @@ fn bookmark_survives_a_restart() {
   if places.size != 2 or places[1] != before[1] { panic("the place changed: {before} {places}") }
 }
 
+// The first run is at a bookmark that's 100,000 levels down, and the second is at the first view.
+fn two_runs_hold_b() {
+  var deep = copies.start_at(0, 4, 100_000, "×9.9e30102"), shallow = Run.start(80, 24)
+  before = saved_places()
+  deep.press("b".repeat(30), "")
+  shallow.press("b".repeat(30), "")
+  deep.quit()
+  shallow.quit()
+
+  places = saved_places()
+  if places.size != 3 or not places.has(before[1]) { panic("it holds {places.size - 1} places") }
+  if io.read_text(bookmark_file).contains("2027-01-01T00:00:00") {
+    panic("the date is the old one")
+  }
+}
+
 // Nobody ever writes to this pipe, so reading it would wait for ever.
 fn a_pipe_is_refused() {
   io.remove(bookmark_file)
@@ -128,6 +144,7 @@ fn autopilot_leaves_the_stripe() {
 
 fn main() {
   bookmark_survives_a_restart()
+  two_runs_hold_b()
   a_pipe_is_refused()
   colors_are_needed_only_to_draw()
   for view in slow_views { keys_interrupt(view) }
