@@ -77,6 +77,8 @@
 - Bookmarks are listed newest first, with their date in UTC. To remove one, edit the file.
 - Newest means last in the file, whatever the dates say. That also decides whose period is kept when
   a save replaces several bookmarks.
+- An older version's flight could end a last digit away from today's, about once in 800. Such a
+  bookmark is of another place, so flying to that copy and saving doesn't replace it.
 - A save that replaces any says `Bookmarked ×2 again in` and the file's name.
 - A regular file of no bytes has no bookmarks. `o` says so and leaves it empty, and `b` saves into it.
 - Any other file that doesn't hold bookmarks, even one with only a newline, is reported and never
