@@ -43,27 +43,30 @@ fn parse(contents: [u8]?) -> List<Bookmark> {
 
 // The new bookmark takes the place of all those of its view. That goes by the exact coordinates,
 // since the list cuts them short, and shows the same line for quite different places.
-fn after_saving(held: [Bookmark], new: Bookmark) -> List<Bookmark> {
+fn after_saving(take held: List<Bookmark>, new: Bookmark) -> List<Bookmark> {
   // The other views' bookmarks stay as they were, and this one comes after them.
   claim result.last() is some(last) and last.place == new.place and last.saved == new.saved
-  claim result[..result.size - 1] == held.filter(other => not other.place.is_same_view(new.place))
+  claim result[..result.size - 1]
+    == (old held).filter(other => not other.place.is_same_view(new.place))
 
   // The view is there just once.
   claim result.count(kept => kept.place.is_same_view(new.place)) == 1
 
   // It has its own period, or else that of the newest one that it replaces that has one.
-  claim result.last()?.period == (new.period else newest_period(held, new.place))
+  claim result.last()?.period == (new.period else newest_period(old held, new.place))
 
   // Every view that had a bookmark still has one, with a period if it had one.
-  claim every earlier in held {
+  claim every earlier in old held {
     any kept in result {
       kept.place.is_same_view(earlier.place) and (earlier.period is none or kept.period is not none)
     }
   }
 
-  donor = held.last_where(other => other.place.is_same_view(new.place) and other.period is not none)
-  others = held.filter(other => not other.place.is_same_view(new.place))
-  others + [Bookmark { ..new, period: new.period else donor?.period }]
+  donor: read Bookmark? =
+    held.last_where(other => other.place.is_same_view(new.place) and other.period is not none)
+  period = new.period else donor?.period
+  held.retain(other => not other.place.is_same_view(new.place))
+  held + [Bookmark { ..new, period }]
 }
 
 spec fn newest_period(held: [Bookmark], view: Place) -> Period? {
@@ -90,8 +93,8 @@ fn with_added(contents: [u8]?, bookmark: Bookmark) -> (List<u8>, Bool) {
   claim if succeeds { parse(contents) returns _ }
 
   held = parse(contents)
-  text = json.encode(Shelf { bookmarks: after_saving(held, bookmark) })
-  (text.into_bytes(), held.any(other => other.place.is_same_view(bookmark.place)))
+  is_again = held.any(other => other.place.is_same_view(bookmark.place))
+  (json.encode(Shelf { bookmarks: after_saving(held, bookmark) }).into_bytes(), is_again)
 }
 
 pub fn load(file: Path) -> List<Bookmark> {
