@@ -54,3 +54,65 @@ the keys a second apart, or up to 320 by 90 when the output was read at full spe
 - **Steering:** 15 minutes each of the autopilot and a tour, the autopilot from six awkward places,
   3,250 random keys, clicks and resizes, terminals from 1 by 1 to 960 by 270, `c` at level 100,000,
   pipes in place of the terminal, and signals. There was no panic or hang.
+
+## 2027-01-07, second review, of 814aa78
+I ran the built program on a pseudo-terminal and in tmux, on an idle machine with four cores. I found
+two more bugs, both on large terminals. The Esc bug above is still open.
+
+### Bug 1: keys wait for seconds after the wheel is turned in a dialog
+**Input.** At 960 by 270, with the output read at full speed, wait for the sharp picture. Press `b`
+and `o`. Send 100 notches of the wheel at once, each `ESC [<65;481;136M`. A tenth of a second later,
+press `q` twice, to close the list and to quit.
+
+**The right answer.** It quits within a second. README.md says that at this size `q` acts within a
+second "after a hundred presses at once of any key but `b`, or of the mouse". The wheel is an ordinary
+way to scroll a long list.
+
+**What it did.** It took over five seconds, and a longer scroll makes it worse.
+
+| Terminal | Dialog | Input | Time to quit |
+|-|-|-|-|
+| 960 by 270 | the list, `?` or `c` | 100 notches at once | 5.0 to 5.7 s, in 19 of 19 runs |
+| the same | the list | 60 notches a second, for 5 s | 4.5 to 8.9 s, in 8 of 8 |
+| 480 by 135 | the list, `?` or `c` | 100 notches at once | 1.2 to 1.3 s, in 7 of 7 |
+
+It's under 0.2 s with no dialog open, with Down in place of the wheel, or if the `q` is sent in the
+same write as the notches. The wait also brings on the Esc bug: with Esc to close the list, and `q`
+half a second later, the program was still running after 12 s, in 5 of 5 runs.
+
+### Bug 2: the autopilot waits far more than a few seconds in a slow view
+**Input.** At 960 by 270, press `+` 20 times, and then `a`.
+
+**The right answer.** It backs out within a few seconds. NOTES.md says that it "waits a few seconds
+for a sharp picture, and then goes by what can be seen", with no exception for size or depth.
+
+**What it did.** It waited 23 s before each retreat, and the screen was still black after a minute and
+a half. The same wait is 4.5 s at 80 by 24, 7 s at 240 by 67, and 10 s at 480 by 135.
+
+It grows with depth too. At 80 by 24, from a bookmark at exactly 0.25 + 0i, 20,000 levels down, each
+wait was 75 s on a black screen, and it rose three levels in two and a half minutes. A comment in the
+code allows more time "where the numbers are very long", so that part may only need saying in NOTES.md.
+
+### For the owner to decide
+1. **A flight that sets off wipes out `Not saved`.** Start with `no/x.json`, where there's no such
+   folder, and press `m` and `b` together. The warning shows for under 5 ms, and the flight leaves the
+   view that wasn't saved. With `b` 0.8 s into a longer search, it showed for 0.35 s.
+2. **A repeated notice doesn't get its three seconds.** With that file, press `b`, and again 2.9 s
+   later. `Not saved` goes 0.1 s after the second press, though that save failed too.
+3. **In fixed point, the set's thinnest lines can lose their black,** which is the rounding that
+   NOTES.md allows. At -2, 36 levels down or more, press `l` twice: the real axis is a dark line. After
+   `k` it's a paler one, though the same points are sampled. At 30 levels it stays dark.
+
+### What else I tried, and found right
+- **Deeper pictures:** 28 small views against big integers, down to level 2,501, on both sides of where
+  floats underflow, and at copies near i and -2. All but four differed in two pixels or fewer. Those
+  four are near -2, and the worst differed only along lines that fall right on the samples, as in item 3.
+- **Dialogs:** `c` down to level 4,200, where it scrolls, and the list by keys and clicks, opened again
+  after scrolling, and with several keys in one write.
+- **The terminal:** Ctrl-Z in a flight and in the list, a resize while suspended, hanging up, keys
+  typed before it starts, a size of 0 by 0, a held Esc or Ctrl-L, and a 400 kB paste. Drawing and
+  searching kept pace on a 1 Mbit/s terminal.
+- **The file:** its permissions, a hard link, a byte order mark with CRLF, a limit on file size, and a
+  folder that's missing or removed. No bookmark was lost.
+- **Other shapes of terminal:** eight minutes each of tours at 160 by 45, at 40 by 12 and under random
+  resizes, and of the autopilot at 30 by 60 and 200 by 8. None stalled or panicked.
