@@ -25,16 +25,22 @@ Options is cli.Cli { file as "FILE" }
 // How long the program has to finish after a signal such as SIGTERM.
 const time_to_stop = 5s
 
-// Takes over the terminal, runs the view until it ends, and then puts the terminal back.
+// Runs the view until it ends.
+fn explore(edit app: App, bookmark_file: Path) -> ui.Ending {
+  var panel = Panel.closed
+  with ScreenIo = backlog.Watcher {} {
+    // `ui.run` would copy the whole drawing for each event.
+    ui.run_without_undo((edit provider) => with ui.View = edit provider {
+      view.show(edit app, edit panel, bookmark_file)
+    })
+  }
+}
+
+// Takes over the terminal for as long as the view runs, and then puts it back.
 fn run_on_screen(bookmark_file: Path) -> ui.Ending {
-  var app = App.new(), panel = Panel.closed
+  var app = App.new()
   (ending, received) = terminal.full_screen(time_to_stop, screen => with ScreenIo = screen.io() {
-    with ScreenIo = backlog.Watcher {} {
-      // `ui.run` would copy the whole drawing for each event.
-      ui.run_without_undo((edit provider) => with ui.View = edit provider {
-        view.show(edit app, edit panel, bookmark_file)
-      })
-    }
+    explore(edit app, bookmark_file)
   })
 
   // If a signal stopped the program, it exits by that signal once main has returned.

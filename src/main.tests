@@ -4,6 +4,7 @@ import system { FakeDisk, FakeEnv, FakeLog, FakeStdin, FakeStdout }
 import unix { FakeTerminal }
 import extra/tui
 import ./place { Place }
+import ./remote { FarEnd, Link, Remote }
 
 with Env = FakeEnv { vars: Map.of_pairs([("TERM", "xterm")]) },
   Fs, Disk, FileInfo, FileControl = FakeDisk.new(),
@@ -182,4 +183,40 @@ test "the picture comes straight back after a miscount" {
   frames = frames_after(["?\x1b[<64;4;5M?"])
   expect frames.count(frame => not has_picture(frame)) <= 1
   expect frames.last() is some(last) and has_picture(last)
+}
+
+type Visit { app: App, has_quit: Bool, frames: List<(Duration, tui.Frame)> }
+
+// Runs the program on that terminal, and stops it with Ctrl-C at `end` if it hasn't quit.
+fn visit(far: Remote, end: Duration, file: Path = "dive-bookmarks.json") -> Visit {
+  run_as_written()
+  var app = App.new()
+  with FarEnd = far.connect(end), ScreenIo = Link {} {
+    has_quit = explore(edit app, file) is :quit
+    Visit { app, has_quit, frames: FarEnd.frames() }
+  }
+}
+
+// 1 Mbit/s.
+const slow_link = 125_000
+
+test "Esc and the next key both count on a slow link" {
+  set_time_limit(120s)
+  (start, key, gap) = (each("a", "t", "m"), each("b", "q"), each(0s, 200ms, 500ms))
+  typed: List<(Duration, Text)> = [(3s, start), (5s, "\x1b"), (5s + gap, key)]
+  Visit { app, has_quit, .. } = visit(Remote { bytes_per_second: slow_link, typed }, end: 10s)
+  expect app.activity is :idle and not app.is_on_tour() and app.place.depth > 0
+  expect has_quit == (key == "q")
+  expect saved_places() == if key == "b" { [app.place] } else { [] }
+}
+
+test "Esc closes the list, and a q that comes with it quits" {
+  expect visit(Remote { typed: [(1s, "+b0o"), (2s, "\x1bq")] }, end: 3s).has_quit
+}
+
+test "Esc stops the autopilot, and an arrow that comes with it moves one step" {
+  var stopped = visit(Remote { typed: [(1s, "a"), (1500ms, "\x1b")] }, end: 2s).app
+  stopped.pan(1, 0)
+  app = visit(Remote { typed: [(1s, "a"), (1500ms, "\x1b\x1b[C")] }, end: 5s).app
+  expect app.activity is :idle and app.place == stopped.place
 }

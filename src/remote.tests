@@ -1,0 +1,81 @@
+// A terminal at the far end of a link, where someone types at set times and watches the screen.
+import colors
+import screen_io { ScreenIo }
+import tasks
+import extra/tui
+
+// Times are from the start. Keys wait for as long as the program doesn't read them, and then
+// arrive together.
+pub data Remote {
+  typed: List<(Duration, Text)>,
+  size: (Int, Int) = (80, 24),
+  bytes_per_second: Int = 1_000_000_000,
+}
+
+// Each frame comes with the time that the last of it arrived.
+pub type Session {
+  remote: Remote,
+  screen: tui.Pane,
+  start: MonotonicTime,
+  unread: List<u8> = [],
+  frames: List<(Duration, tui.Frame)> = [],
+}
+
+pub shared port FarEnd = Session { size, time_to_send, show, time_to_input, take_input, frames }
+
+// It types Ctrl-C at `end`.
+pub fn Remote.connect(self, end: Duration) -> Session {
+  remote = Remote { ..self, typed: @typed + [(end, "\x03")] }
+  Session { remote, screen: tui.Pane.new(@size.0, @size.1, 0), start: Clock.monotonic() }
+}
+
+fn Session.size(self) -> (Int, Int) { @remote.size }
+fn Session.frames(self) -> List<(Duration, tui.Frame)> { @frames }
+fn Session.time_to_send(self, size: Size) -> Duration { 1s * size / @remote.bytes_per_second }
+
+fn Session.show(edit self, text: Str, now: MonotonicTime) {
+  _ = @screen.push(text)
+  @frames.push((now - @start, @screen.frame(0)))
+}
+
+fn Session.time_to_input(self, now: MonotonicTime) -> Duration {
+  if @unread.is_empty() { @start + @remote.typed[0].0 - now } else { 0s }
+}
+
+fn Session.take_input(edit self, max_bytes: Size, now: MonotonicTime) -> List<u8> {
+  while @remote.typed.first() is some((time, _)) and @start + time <= now {
+    @unread.extend(@remote.typed.remove(0).1)
+  }
+
+  rest = @unread.split_off(min(max_bytes, @unread.size))
+  replace(edit @unread, rest)
+}
+
+pub data Link {}
+
+pub Link is ScreenIo {
+  fn size(self) -> (Int, Int) { FarEnd.size() }
+  fn palette(self) -> colors.ColorSupport { :true_color }
+  fn is_full_screen(self) -> Bool { true }
+  fn hold(self) {}
+  fn release(self) {}
+  fn write(self, _text: Str) {}
+  fn suspend(self) -> ScreenIo.suspend { :unavailable }
+
+  fn draw(self, text: Str) -> ScreenIo.draw {
+    if tasks.sleep(FarEnd.time_to_send(text.size)) is not :woke { return :canceled }
+    FarEnd.show(text, Clock.monotonic())
+    :done
+  }
+
+  fn read(self, max_bytes: Size) -> ScreenIo.read {
+    wait = FarEnd.time_to_input(Clock.monotonic())
+    if wait > 0s and tasks.sleep(wait) is not :woke { return :canceled }
+    :bytes(FarEnd.take_input(max_bytes, Clock.monotonic()))
+  }
+
+  fn wait_for_resize(self) -> ScreenIo.wait_for_resize {
+    _ = tasks.sleep(1h)
+    :canceled
+  }
+}
