@@ -1,4 +1,5 @@
 // These tests run the real main on a fake terminal. Time is simulated, so waiting takes no time.
+import sim
 import sockets { FakeSignals }
 import system { FakeDisk, FakeEnv, FakeLog, FakeStdin, FakeStdout }
 import unix { FakeTerminal }
@@ -138,6 +139,7 @@ table Input   | bytes: Str {
   save        | "b"
   open        | "o"
   enter       | "\r"
+  escape      | "\x1b"
   help        | "?"
   unbound     | "é"
   redraw      | "\x0c"
@@ -190,6 +192,7 @@ type Visit { app: App, has_quit: Bool, frames: List<(Duration, tui.Frame)> }
 // Runs the program on that terminal, and stops it with Ctrl-C at `end` if it hasn't quit.
 fn visit(far: Remote, end: Duration, file: Path = "dive-bookmarks.json") -> Visit {
   run_as_written()
+  sim.set_max_delay(0ms)  // A real read of keys that are waiting takes no time.
   var app = App.new()
   with FarEnd = far.connect(end), ScreenIo = Link {} {
     has_quit = explore(edit app, file) is :quit
@@ -219,4 +222,40 @@ test "Esc stops the autopilot, and an arrow that comes with it moves one step" {
   stopped.pan(1, 0)
   app = visit(Remote { typed: [(1s, "a"), (1500ms, "\x1b\x1b[C")] }, end: 5s).app
   expect app.activity is :idle and app.place == stopped.place
+}
+
+// Every byte that's a key by itself, apart from Ctrl-C, and the longer inputs.
+fn each_input() -> Text {
+  inputs = List.filled_by(128, code => "{Char(u8(code))}").filter(key => key != "\x03")
+  longer = Input.all.map(input => "{input.bytes}").filter(bytes => bytes.size > 1)
+  (inputs + longer)[each(0..inputs.size + longer.size)]
+}
+
+test "whatever waits with an Esc, both do what they do when they come apart" {
+  set_time_limit(120s)
+
+  // The autopilot is on its first glide, or the list is open, until the Esc.
+  (before, input) = (each("0a", "0o"), each_input())
+  outcomes = [200ms, 0s].map(gap => {
+    io.remove("dive-bookmarks.json")
+    for _ in 0..2 { Random.below.answer_next(1) }
+    typed: List<(Duration, Text)> = [(0s, "+b{before}"), (400ms, "\x1b"), (400ms + gap, input)]
+    Visit { app, has_quit, .. } = visit(Remote { typed, size: (16, 20) }, end: 800ms)
+    (has_quit, app.is_on_autopilot(), app.is_on_tour(), app.place, saved_places())
+  })
+
+  expect outcomes[0] == outcomes[1]
+}
+
+type Cuts = List<u8> where it.size <= 4
+
+test "an arrow, Home or the mouse isn't taken for Esc if a slow frame splits it" (cuts: Cuts) {
+  input = "+\x1b[A\x1bOC\x1b[<64;4;5M\x1b\x1b[H\x1b[<0;9;8M\x1b[<0;9;8m\x1b[D"
+  edges = [0] + cuts.map(cut => cut % input.size).sorted() + [input.size]
+
+  // Each piece is typed while the terminal takes the frame that the last one led to.
+  pieces = List.filled_by(edges.size - 1, n => (20s + 10ms * n, "{input[edges[n]..edges[n + 1]]}"))
+  whole = visit(Remote { typed: [(1s, input)], size: (16, 20) }, end: 2s)
+  split = visit(Remote { typed: pieces, size: (16, 20), bytes_per_second: 5000 }, end: 30s)
+  expect split.app.place == whole.app.place
 }
