@@ -1,10 +1,7 @@
 # Notes
 
 ## Open questions
-1. Should a save replace a bookmark whose line in the list only looks the same? The ticket goes by
-   what the list shows, but the list cuts coordinates short, so deep down, quite different places
-   have the same line. Replacing one would lose it, against rule 2. So both stay, and a bookmark is
-   only replaced if its magnification and coordinates are exactly the same.
+None.
 
 ## Rules that must always hold
 1. A bookmark takes me back to exactly the same coordinates, however deep they are.
@@ -14,7 +11,7 @@
 3. Neighboring cells never collapse onto the same number: the precision goes up first.
 4. What I see is the Mandelbrot set, whichever arithmetic drew it.
 5. A key always interrupts the drawing, however slow the view is, and even after another has been
-   held. No press is lost.
+   held. No press is lost or reordered, however far behind the terminal is.
 6. The autopilot heads for the most varied part of the view, and backs out of every featureless one.
    It dives again once there's something to see.
 7. The autopilot never dives from a view that's at least four fifths black.
@@ -49,6 +46,8 @@
 - Keys and the drawing wait for the terminal to take each frame, which is some 6 MB at 960 by 270.
 - If the mouse is used in a dialog that closes in the same instant, or a key's bytes arrive far
   apart, the picture may blink for one frame.
+- Keys that arrive together and spell one of the terminal's own sequences are taken for it, as Esc,
+  `[` and `A` are for Up. That takes `[`, `]`, `O`, `P` or `_G` right after the Esc, and more after it.
 - A key that doesn't move the view is handled at once, and the drawing then carries on.
 - The slowest pixels add nothing to a part's variety, since a dive that hugs the set's very shore
   soon turns to noise and stalls.

@@ -36,12 +36,12 @@ fn Tally.add(edit self, input: [u8], now: MonotonicTime) {
   // After such a pause, term_ui has already dealt with the bytes that were waiting.
   if @last_read is some(then) and @parser.next_timeout() is some(pause) and now - then >= pause {
     @parser.flush()
-    while @parser.next() is not none {}
+    while @parser.next_without_alt() is not none {}
   }
 
   @last_read = now
   @parser.push(input)
-  while @parser.next() is some(event) { @count(event, 1) }
+  while @parser.next_without_alt() is some(event) { @count(event, 1) }
 }
 
 fn Tally.remove(edit self, event: Event) { @count(event, -1) }

@@ -187,6 +187,15 @@ test "the picture comes straight back after a miscount" {
   expect frames.last() is some(last) and has_picture(last)
 }
 
+// The autopilot goes the same way each time.
+data SameLot {}
+
+SameLot is Random {
+  forward bytes
+
+  fn below(self, _n: Int) -> Int { 0 }
+}
+
 type Visit { app: App, has_quit: Bool, frames: List<(Duration, tui.Frame)> }
 
 // Runs the program on that terminal, and stops it with Ctrl-C at `end` if it hasn't quit.
@@ -194,7 +203,7 @@ fn visit(far: Remote, end: Duration, file: Path = "dive-bookmarks.json") -> Visi
   run_as_written()
   sim.set_max_delay(0ms)  // A real read of keys that are waiting takes no time.
   var app = App.new()
-  with FarEnd = far.connect(end), ScreenIo = Link {} {
+  with FarEnd = far.connect(end), ScreenIo = Link {}, Random = SameLot {} {
     has_quit = explore(edit app, file) is :quit
     Visit { app, has_quit, frames: FarEnd.frames() }
   }
@@ -238,8 +247,7 @@ test "whatever waits with an Esc, both do what they do when they come apart" {
   (before, input) = (each("0a", "0o"), each_input())
   outcomes = [200ms, 0s].map(gap => {
     io.remove("dive-bookmarks.json")
-    for _ in 0..2 { Random.below.answer_next(1) }
-    typed: List<(Duration, Text)> = [(0s, "+b{before}"), (400ms, "\x1b"), (400ms + gap, input)]
+    typed: List<(Duration, Text)> = [(0s, "+b{before}"), (600ms - gap, "\x1b"), (600ms, input)]
     Visit { app, has_quit, .. } = visit(Remote { typed, size: (16, 20) }, end: 800ms)
     (has_quit, app.is_on_autopilot(), app.is_on_tour(), app.place, saved_places())
   })

@@ -79,7 +79,12 @@ pub fn show(edit panel: Panel, edit app: App) {
   if not stays_open { panel = :closed }
 }
 
-fn is_dismissed() -> Bool { ui.is_pressed(:escape) | ui.is_pressed(:char('q')) }
+// Esc and then [ or O could begin an arrow, so term_ui reports those two as Alt whatever it's told.
+pub fn is_escape_pressed() -> Bool {
+  ui.is_pressed(:escape) | ui.is_pressed(:char('['), :alt) | ui.is_pressed(:char('O'), :alt)
+}
+
+fn is_dismissed() -> Bool { is_escape_pressed() | ui.is_pressed(:char('q')) }
 
 const key_descriptions = [
   ("arrows, h j k l", "move"),

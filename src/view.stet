@@ -31,7 +31,7 @@ pub fn show(edit app: App, edit panel: Panel, bookmark_file: Path) {
   if is_either_pressed(:char('a'), :char(' ')) { toggle_autopilot(edit app) }
   if ui.is_pressed(:char('m')) { app.go_to_copy(ui.elapsed()) }
   if ui.is_pressed(:char('t')) { toggle_tour(edit app) }
-  if ui.is_pressed(:escape) { app.stop() }
+  if panels.is_escape_pressed() { app.stop() }
   if ui.is_pressed(:char('b')) { panels.save_bookmark(edit app, bookmark_file) }
   if ui.is_pressed(:char('o')) { panel = panels.open_bookmarks(edit app, bookmark_file) }
   if ui.is_pressed(:char('c')) { panel = panels.open_coordinates(app.place) }

@@ -33,7 +33,7 @@ fn Rig.frame(edit self) -> Frame {
 
 // Returns the text on the screen afterward.
 fn Rig.press(edit self, keys: Str) -> Text {
-  @session.send_keys(keys)
+  @session.send_keys(keys, uses_alt: false)
   @frame().text()
 }
 
