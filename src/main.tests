@@ -267,3 +267,50 @@ test "an arrow, Home or the mouse isn't taken for Esc if a slow frame splits it"
   split = visit(Remote { typed: pieces, size: (16, 20), bytes_per_second: 5000 }, end: 30s)
   expect split.app.place == whole.app.place
 }
+
+type Span { text: Text, from: Duration, to: Duration }
+
+// What the screen's last line said, and when. The last of these has no end.
+fn Visit.notices(self) -> List<Span> {
+  var spans = List<Span>()
+  for (time, frame) in @frames {
+    text = "{frame.text().lines().last() else ""}"
+    if edit spans.last() is some(last) {
+      if last.text == text { continue }
+      last.to = time
+    }
+
+    spans.push(Span { text, from: time, to: 1h })
+  }
+
+  spans
+}
+
+fn Span.has_three_seconds_from(self, start: Duration) -> Bool { 3s <= @to - start < 3100ms }
+
+const no_folder: Path = "no/x.json"
+
+test "a flight sets off under Not saved, and then shows its own notice" {
+  set_time_limit(120s)
+  seen = visit(Remote { typed: [(1s, "mb")] }, end: 7s, no_folder)
+  [_, warning, flight, hints] = seen.notices() else panic("it said {seen.notices().size} things")
+  expect warning.text.starts_with("Not saved") and warning.has_three_seconds_from(warning.from)
+  expect flight.text.starts_with("Flying to a copy of period 3 at ×32.")
+  expect hints.from < 6s and seen.app.place.depth == 5 and seen.app.period == 3
+}
+
+test "a search that finds nothing says so after Not saved" {
+  seen = visit(Remote { typed: [(1s, "++++mb")] }, end: 8s, no_folder)
+  [_, warning, report, _] = seen.notices() else panic("it said {seen.notices().size} things")
+  expect warning.text.starts_with("Not saved") and warning.has_three_seconds_from(warning.from)
+  expect report.text == "No small copy found here." and report.has_three_seconds_from(report.from)
+}
+
+test "a notice with the same words gets three seconds of its own" {
+  (file, start): (Path, Text) =
+    each(("dive-bookmarks.json", "Bookmarked ×1 in dive-bookmarks.json"), (no_folder, "Not saved"))
+  seen = visit(Remote { typed: [(1s, "b"), (3800ms, "lb")] }, end: 8s, file)
+  expect seen.notices() is [_, notice, _]
+    and notice.text.starts_with(start)
+    and notice.has_three_seconds_from(3800ms)
+}
