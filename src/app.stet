@@ -281,6 +281,9 @@ pub fn App.work(edit self, now: Duration, fuel: Size = slice_fuel) {
   // Once the viewer has stopped everything, nothing moves them or starts again.
   claim if (old self).is_stopped() { @is_stopped() and @place == old @place }
 
+  // Nothing that goes on by itself takes away the warning that a save failed.
+  claim if (old @notice).starts_with("Not saved") { @notice == old @notice }
+
   // A search only moves them by setting off for a copy that it was to look for, or on a tour, by
   // going home.
   claim if (old @activity) is :searching(under_way, _) {

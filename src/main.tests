@@ -314,3 +314,66 @@ test "a notice with the same words gets three seconds of its own" {
     and notice.text.starts_with(start)
     and notice.has_three_seconds_from(3800ms)
 }
+
+// Only the first three have a notice of their own.
+table Press | keys: Str {
+  colors    | "p"
+  open      | "o"
+  zoom_out  | "-"
+  save      | "b"
+  search    | "m"
+  tour      | "t"
+  pilot     | "a"
+  into_set  | "0++++"
+  help      | "?"
+}
+
+table Gap  | time: Duration {
+  together | 0s
+  brief    | 200ms
+  long     | 2800ms
+}
+
+type Presses = List<(Gap, Press)> where it.size <= 6
+
+// On the slowest link, a frame takes longer than a notice lasts.
+test "each failed save is seen for three seconds, or until a key that's pressed once it shows" (
+  presses: Presses,
+) {
+  set_time_limit(120s)
+  var typed = List<(Duration, Text)>(), saves = List<Duration>(), other_notices = List<Duration>()
+  var time = 1s, is_in_help = false
+  for (gap, press) in [(Gap.together, Press.save)] + presses {
+    time += gap.time
+    typed.push((time, "{press.keys}"))
+    if press is :help { is_in_help = not is_in_help }
+    if press is :save and not is_in_help { saves.push(time) }
+    if press is :colors | :open | :zoom_out { other_notices.push(time) }
+  }
+
+  bytes_per_second = each(1_000_000, 10_000, 1000)
+  far = Remote { typed: typed + [(time + 1s, "\x1b\x1b")], size: (24, 7), bytes_per_second }
+  spans = visit(far, end: time + 40s, no_folder).notices()
+  expect spans.last() is some(last) and last.text.starts_with("arrows move")
+  for saved in saves {
+    expect spans.any(span => {
+      from = max(span.from, saved)
+      span.text.starts_with("Not saved")
+        and (span.to - from >= 3s or other_notices.any(pressed => from < pressed <= span.to))
+    })
+  }
+}
+
+test "if the program ends before Not saved has had its time, it's printed" {
+  run_as_written()
+  Env.arguments = ["no/x.json"]
+  (gap, key) = (each(0s, 2s, 4s), each("q", "\x03"))
+  Stdin.after(1s, "b")
+  Stdin.after(1s + gap, key)
+  expect main() == if key == "q" { 0 } else { 130 }
+  if gap < 3s {
+    expect Log.lines is [line] and line.starts_with("dive: Not saved: no such file or folder")
+  } else {
+    expect Log.lines.is_empty()
+  }
+}
