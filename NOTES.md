@@ -1,7 +1,9 @@
 # Notes
 
 ## Open questions
-None.
+1. Should a key's own notice replace `Not saved`? A newer notice replaces an older one, but I always
+   get to see that a save failed, and `b` and `p` may arrive together. So the key's notice waits if
+   the key was pressed before the warning reached the screen, and otherwise it replaces the warning.
 
 ## Rules that must always hold
 1. A bookmark takes me back to exactly the same coordinates, however deep they are.
@@ -22,6 +24,8 @@ None.
     one, nothing more moves me.
 11. However often I save one view, the list has it once. How I got back to it makes no difference.
 12. After a save, the list's top line opens the view that I saved.
+13. I always get to see that a save failed. Nothing that a search, a flight, a tour or the autopilot
+    says replaces `Not saved`.
 
 ## Other rules
 - The center stays within 3 of 0 on each axis, and zooming out stops at the first view.
@@ -67,7 +71,15 @@ None.
 - A flight takes one glide for each level and doesn't wait for the picture, so slow views go by
   blurred.
 - `m` takes over from a tour that's searching.
-- A flight's notice stays in place of the hints until it ends. Other notices cover it for a moment.
+- A notice gets three seconds from when the terminal has taken it, unless a newer one replaces it,
+  even one in the same words. A new search takes back `No small copy found here.`
+- Only the newest notice waits behind `Not saved`. If it's from a search or the autopilot, it's
+  dropped once the view has moved, as it does when a tour starts a new route. If it's from a key,
+  it's dropped when a later one shows.
+- `Not saved` shows over a dialog that would cover it. If the program ends while it's showing, it's
+  printed on standard error too, and the exit code is as usual.
+- A flight's notice replaces any but `Not saved`, and stays in place of the hints until the flight
+  ends. Later notices cover it for their three seconds.
 - A search gives up after 18 seconds. If it has found a copy by then, it flies to that one.
 - The period shows once the flight's last glide is over. A resize or a refused move keeps it.
 - Once a tour has been ten levels down, it searches the first view that the autopilot would dive

@@ -5,6 +5,7 @@ import ./glide { Glide, frame_time }
 import ./grid { Cells, Grid, samples_per_pixel }
 import ./image { Image }
 import ./movement { Move }
+import ./notices { Board }
 import ./palette { Palette }
 import ./pilot { Course, Pilot, dive_toward, has_seen_enough }
 import ./place { Place }
@@ -22,6 +23,7 @@ const levels_per_palette = 40
 const search_time = 18s
 
 const no_copy_notice = "No small copy found here."
+const edge_notice = "There's nothing more out there."
 
 // What moves the viewer, apart from their own steering. A tour goes through all but the first in
 // turn, and only a tour has the last two.
@@ -46,14 +48,14 @@ fn Lag.after(take self, move: Move?) -> Lag {
   }
 }
 
-// `period` is that of the copy that the viewer is at. `notice` is a message to show for a moment.
+// `period` is that of the copy that the viewer is at.
 pub type App {
   pub readonly place: Place,
   pub readonly period: Period? = none,
   pub readonly activity: Activity = :idle,
   pub readonly drawing: Drawing,
   pub readonly image: Image,
-  pub notice: Text = "",
+  pub notices: Board = Board.new(),
   lag: Lag = :up_to_date,
   palette: Palette = :ocean,
   tour: Tour? = none,
@@ -108,6 +110,7 @@ fn App.arrive(edit self, take place: Place, move: Move?) {
   @place = place
   @period = none
   @glide = none
+  @notices.leave_view()
 }
 
 // Brings the image up to date, in one go however many keys it has missed.
@@ -126,7 +129,7 @@ fn App.make_move(edit self, move: Move) {
   proved require not @is_after_a_copy()
 
   place = move.destination(@place, @grid()) else {
-    @notice = "There's nothing more out there."
+    @notices.post(if @is_on_autopilot() { :report } else { :answer }, edge_notice)
     return @stop()
   }
 
@@ -168,7 +171,7 @@ pub fn App.next_palette(edit self) {
 
   @palette = @palette.next()
   @lag = :useless
-  @notice = "Colors: {@palette.name}"
+  @notices.post(:answer, "Colors: {@palette.name}")
 }
 
 pub fn App.is_on_autopilot(self) -> Bool { @activity is :autopilot(_) }
@@ -217,7 +220,7 @@ fn App.end_flight(edit self) {
 }
 
 fn App.start_search(edit self, longest: Period, now: Duration) {
-  if @notice == no_copy_notice { @notice.clear() }
+  @notices.withdraw(no_copy_notice)
   @activity = :searching(Search.new(@place, @grid(), longest), now + search_time)
 }
 
@@ -282,7 +285,7 @@ pub fn App.work(edit self, now: Duration, fuel: Size = slice_fuel) {
   claim if (old self).is_stopped() { @is_stopped() and @place == old @place }
 
   // Nothing that goes on by itself takes away the warning that a save failed.
-  claim if (old @notice).starts_with("Not saved") { @notice == old @notice }
+  claim @notices.keeps_warning_of(old @notices)
 
   // A search only moves them by setting off for a copy that it was to look for, or on a tour, by
   // going home.
@@ -374,11 +377,11 @@ fn App.search_on(edit self, now: Duration, fuel: Size) {
   if now < deadline and under_way.advance(8 * fuel) is :searching { return }
 
   target = under_way.best else {
-    @notice = no_copy_notice
+    @notices.post(:report, no_copy_notice)
     return if @is_on_tour() { @start_new_route(now) } else { @stop() }
   }
 
-  @notice.clear()  // It would hide the flight's own.
+  @notices.make_way()
   @fly_toward(target, now)
 }
 

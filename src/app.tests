@@ -124,7 +124,9 @@ test "the autopilot changes the colors every 40 levels" {
 test "the autopilot stops if a screen one pixel wide leads it off the edge" {
   var app = flying_from(Place.home(), size: (1, 50))
   for _ in 0..30 { app.work(next_second()) }
-  expect not app.is_on_autopilot() and app.notice.contains("nothing more")
+  expect not app.is_on_autopilot()
+    and app.notices.showing is some(notice)
+    and notice.text.contains("nothing more")
 }
 
 test "the screen stays where it is when the autopilot's move is refused" {

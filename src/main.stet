@@ -4,6 +4,7 @@
 import cli
 import io
 import screen_io { ScreenIo }
+import system
 import terminal
 import extra/term_ui as ui
 import ./app { App }
@@ -45,6 +46,11 @@ fn run_on_screen(bookmark_file: Path) -> ui.Ending {
   (ending, received) = terminal.full_screen(time_to_stop, screen => with ScreenIo = screen.io() {
     explore(edit app, bookmark_file)
   })
+
+  // The screen is gone, and the viewer may not have seen this there.
+  if app.notices.has_warning() and app.notices.showing is some(warning) {
+    Log.line("dive: {system.unquoted_line(warning.text)}")
+  }
 
   // If a signal stopped the program, it exits by that signal once main has returned.
   if received is some(signal) { Signals.exit_with_signal(signal) }

@@ -315,6 +315,28 @@ test "a notice with the same words gets three seconds of its own" {
     and notice.has_three_seconds_from(3800ms)
 }
 
+test "what waited behind Not saved shows afterward, if it still applies" {
+  (before, later, next): (Text, Text, Text) = each(
+    ("bp", "", "Colors: ember"),
+    ("bp", "b", "arrows move"),
+    ("++++mb", "b", "No small copy found here."),
+    ("++++mb", "l", "arrows move"),
+    ("++++mb", "0", "arrows move"),
+  )
+  seen = visit(Remote { typed: [(1s, before), (2s, later + "x")] }, end: 9s, no_folder)
+  expect seen.notices() is [_, warning, after, ..]
+    and warning.text.starts_with("Not saved")
+    and after.text.starts_with(next)
+}
+
+test "a key that's pressed once Not saved shows has its notice at once" {
+  seen = visit(Remote { typed: [(1s, "b"), (2s, "p")] }, end: 6s, no_folder)
+  expect seen.notices() is [_, _, colors, _]
+    and colors.text == "Colors: ember"
+    and colors.from < 2100ms
+    and colors.has_three_seconds_from(colors.from)
+}
+
 // Only the first three have a notice of their own.
 table Press | keys: Str {
   colors    | "p"

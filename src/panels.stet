@@ -21,25 +21,31 @@ pub fn save_bookmark(edit app: App, file: Path) {
     bookmark.place == old app.place and bookmark.period == old app.period
   }
 
+  // Unless it's saved, the viewer is warned.
+  claim bookmarks.add returned _ or app.notices.has_warning()
+
   here = Bookmark { saved: Clock.now(), place: app.place, period: app.period }
   is_again = bookmarks.add(file, here) catch e {
-    app.notice = "Not saved: {explain(file, () => fail e)}"
+    app.notices.post(:warning, "Not saved: {explain(file, () => fail e)}")
     return
   }
 
   again = if is_again { " again" } else { "" }
-  app.notice = "Bookmarked {status.magnification(app.place)}{again} in {file.display()}"
+  app.notices.post(
+    :answer,
+    "Bookmarked {status.magnification(app.place)}{again} in {file.display()}",
+  )
 }
 
 // The file is read each time, since another copy of the program may have added to it.
 pub fn open_bookmarks(edit app: App, file: Path) -> Panel {
   saved = bookmarks.load(file) catch e {
-    app.notice = "Can't read: {explain(file, () => fail e)}"
+    app.notices.post(:answer, "Can't read: {explain(file, () => fail e)}")
     return :closed
   }
 
   if saved.is_empty() {
-    app.notice = "There are no bookmarks yet. Press b to save this view."
+    app.notices.post(:answer, "There are no bookmarks yet. Press b to save this view.")
     return :closed
   }
 

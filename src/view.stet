@@ -12,7 +12,6 @@ import ./panels { Panel }
 import ./place { Place }
 import ./status
 
-const notice_time = 3s
 const notice_style = Style { color: :yellow, bold: true }
 
 // Each check on a slow terminal paints the picture again, so they mustn't come often.
@@ -21,7 +20,7 @@ const terminal_check_gap = 500ms
 const key_hints = "arrows move  +/- zoom  a pilot  m copy  t tour  b save  o open  ? help  q quit"
 
 // This runs again after every key or timer, so the state changes only inside handlers, apart from
-// `fit` and `catch_up`, which are safe to repeat.
+// `fit`, `catch_up` and `keep_time`, which are safe to repeat.
 pub fn show(edit app: App, edit panel: Panel, bookmark_file: Path) {
   // The keys get a turn after every slice.
   claim Drawing.advance.calls.size <= 1
@@ -54,9 +53,17 @@ pub fn show(edit app: App, edit panel: Panel, bookmark_file: Path) {
     }
   })
 
-  status_lines(edit app)
+  if is_shown and not backlog.is_terminal_behind() { app.notices.keep_time(ui.elapsed()) }
+  status_lines(app)
   panels.show(edit panel, edit app)
+
+  // On a short terminal, a dialog covers the last line.
+  if panel is not :closed and app.notices.has_warning() {
+    ui.overlay(:bottom_left, () => last_line(app))
+  }
+
   work_when_due(edit app)
+  wake_for_notice(app)
 }
 
 // No key is read until the terminal has taken the last frame, and work would hold up sending it.
@@ -66,6 +73,16 @@ fn work_when_due(edit app: App) {
     _ = ui.every("terminal", terminal_check_gap)
   } else if ui.every("work", gap) {
     app.work(ui.elapsed())
+  }
+}
+
+fn wake_for_notice(app: App) {
+  gap = app.notices.next_change(ui.elapsed()) else return
+  if backlog.is_terminal_behind() {
+    _ = ui.every("notice", terminal_check_gap)
+  } else {
+    // A timer only goes off once under each name.
+    _ = ui.after("notice {ui.elapsed().micros()}", gap)
   }
 }
 
@@ -86,18 +103,17 @@ fn terminal_color(color: Color) -> tui.Color {
 
 fn level(part: F32) -> u8 { u8((F64(part) + 0.5).to_int_clamped(0, 255)) }
 
-fn status_lines(edit app: App) {
+fn status_lines(app: App) {
   ui.with_size(height: :fixed(1), (columns, _) => ui.label(status.line(app, columns)))
-  if app.notice.is_empty() {
-    :flying(target) = app.activity else return ui.label(key_hints, style: Style { dim: true })
-    ahead = "period {target.period} at {status.magnification(target.place)}"
-    return ui.label("Flying to a copy of {ahead}. Press m to skip there.", style: notice_style)
-  }
+  last_line(app)
+}
 
-  ui.label(app.notice, style: notice_style)
+fn last_line(app: App) {
+  if app.notices.showing is some(notice) { return ui.label(notice.text, style: notice_style) }
 
-  // The timer is named after the notice, so a new notice gets its full time.
-  if ui.after(app.notice, notice_time) { app.notice.clear() }
+  :flying(target) = app.activity else return ui.label(key_hints, style: Style { dim: true })
+  ahead = "period {target.period} at {status.magnification(target.place)}"
+  ui.label("Flying to a copy of {ahead}. Press m to skip there.", style: notice_style)
 }
 
 fn is_either_pressed(key: Key, other: Key) -> Bool { ui.is_pressed(key) | ui.is_pressed(other) }

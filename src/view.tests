@@ -204,7 +204,9 @@ test "80 columns show both coordinates at any depth" (depth: u16) {
 test "a move off the edge is refused, with a notice that goes away" {
   var rig = Rig.new((40, 10))
   expect rig.press(each("-", "h".repeat(20))).contains("nothing more out there")
-  expect rig.wait(1, gap: 4s).text().contains("arrows move")
+  _ = rig.wait(1)
+  expect rig.wait(1, gap: 2999ms).text().contains("nothing more out there")
+  expect rig.wait(1, gap: 1ms).text().contains("arrows move")
 }
 
 test "a key interrupts a picture that would take hours" {
@@ -274,6 +276,7 @@ test "trouble with the file is shown, and the dive goes on" {
   var rig = Rig.new()
   Fs.free_bytes = 0
   expect rig.press("b").contains("Not saved")
+  _ = rig.wait(1)
   Fs.files["dive-bookmarks.json"] = copy "shopping list".bytes
   expect rig.press("o").contains("Can't read") and rig.press("+").contains("×2 ")
 }

@@ -1,0 +1,105 @@
+// The messages that show for a moment on the screen's last line.
+
+const notice_time = 3s
+
+// A warning says that a save failed, and an answer is anything else that a key leads to. A report
+// is about the view, and comes by itself, from a search or the autopilot.
+pub type Kind = warning | answer | report
+
+pub data Notice { kind: Kind, text: Text }
+
+// A notice's time starts once the terminal has taken a frame with it, which may be seconds later.
+type Stage = posted | painted(at: Duration) | seen(until: Duration)
+
+// `stage` is that of the notice that's showing. Another may be waiting for it to end.
+pub type Board {
+  pub readonly showing: Notice? = none,
+  stage: Stage = :posted,
+  waiting: Notice? = none,
+}
+
+pub fn Board.new() -> Board { Board {} }
+
+pub fn Board.has_warning(self) -> Bool { @showing is some(notice) and notice.kind is :warning }
+
+// Whether any warning that the earlier board had is still there, with the time that it had.
+pub spec fn Board.keeps_warning_of(self, earlier: Board) -> Bool {
+  not earlier.has_warning() or (@showing == earlier.showing and @stage == earlier.stage)
+}
+
+pub fn Board.post(edit self, kind: Kind, take text: Text) {
+  spec notice = Notice { kind, text: old text }
+
+  // A report never replaces a warning, and a key that's pressed before it can be seen doesn't.
+  spec has_to_wait = (old self).has_warning()
+    and (kind is :report or (kind is :answer and (old @stage) is not :seen(_)))
+  claim if has_to_wait {
+    @keeps_warning_of(old self) and @waiting == notice
+  } else {
+    @showing == notice and @stage is :posted
+  }
+
+  is_kept_waiting = match kind {
+    :warning => false
+    :answer => @has_warning() and @stage is not :seen(_)
+    :report => @has_warning()
+  }
+
+  if is_kept_waiting {
+    @waiting = Notice { kind, text }
+  } else {
+    if kind is :report or not @has_waiting_report() { @waiting = none }
+    (@showing, @stage) = (Notice { kind, text }, :posted)
+  }
+}
+
+fn Board.has_waiting_report(self) -> Bool { @waiting is some(notice) and notice.kind is :report }
+
+// A report that's waiting doesn't apply to another view.
+pub fn Board.leave_view(edit self) {
+  if @has_waiting_report() { @waiting = none }
+}
+
+// Takes back any report in these words, which no longer applies.
+pub fn Board.withdraw(edit self, text: Str) {
+  report = Notice { kind: :report, text }
+  if @waiting == report { @waiting = none }
+  if @showing == report { @show_next() }
+}
+
+// Leaves the line to a flight's own notice, which comes after a warning.
+pub fn Board.make_way(edit self) {
+  @waiting = none
+  if not @has_warning() { @showing = none }
+}
+
+fn Board.show_next(edit self) { (@showing, @stage) = (@waiting.take(), :posted) }
+
+// Call this before painting a frame, if the terminal has taken all the earlier ones. It's safe to
+// repeat.
+pub fn Board.keep_time(edit self, now: Duration) {
+  // A notice stays until three seconds after the first later frame.
+  claim if (old @showing) is some(notice) {
+    match old @stage {
+      :posted => @showing == notice and @stage == :painted(now)
+      :painted(at) => @showing == notice
+        and @stage == if now > at { :seen(now + 3s) } else { :painted(at) }
+      :seen(until) => if now < until { self == old self } else { @showing == old @waiting }
+    }
+  }
+
+  if @stage is :seen(until) and now >= until { @show_next() }
+  if @showing is none { return }
+
+  match @stage {
+    :posted => @stage = :painted(now)
+    :painted(at) => if now > at { @stage = :seen(now + notice_time) }
+    :seen(_) => {}
+  }
+}
+
+// Returns how soon to call `keep_time`, or none if nothing is showing.
+pub fn Board.next_change(self, now: Duration) -> Duration? {
+  if @showing is none { return none }
+  if @stage is :seen(until) and until > now { until - now } else { 1ms }
+}
