@@ -10,8 +10,8 @@ const bookmark_file: Path = "dive-bookmarks.json"
 // An idle machine takes about a fifth of this.
 const longest_delay = 1s
 
-// Types each of these after a gap, and then `b` and `q`. Returns the file of bookmarks.
-fn type_and_quit(presses: [Text], gap: Duration) -> Text {
+// Types each of these after a gap, and then `closing`, `b` and `q`. Returns the file of bookmarks.
+fn type_and_quit(presses: [Text], gap: Duration, closing: Str = "") -> Text {
   io.remove(bookmark_file)
   child = start_on_terminal("{program()}", size)
   terminal = Exec.stream(child, :input) else panic("it has no terminal")
@@ -28,7 +28,7 @@ fn type_and_quit(presses: [Text], gap: Duration) -> Text {
     terminal.add(press.bytes)
   }
 
-  terminal.add("bq".bytes)
+  terminal.add("{closing}bq".bytes)
   start = Clock.monotonic()
   while tasks.limit_waits(1m, () => terminal.next()) is not none {}
   if not exec.wait_for_end(child) is :exited(0) { panic("it didn't end cleanly") }
@@ -75,9 +75,21 @@ const repeats: List<(Text, Text, Text)> = [
   ("bo", "\x1b[B\x1b[A", "\r"),
 ]
 
+const notch = "\x1b[<65;481;136M"
+
+// The keys that follow come a moment later, since any that came with the wheel would hide a lag.
+fn scroll_in_dialogs() {
+  for opening in ["bo", "?", "c"] {
+    _ = type_and_quit([opening, notch.repeat(100), ""], gap: 100ms, closing: "q")
+  }
+
+  _ = type_and_quit(["bo"] + List.filled(300, notch), gap: 1s / 60, closing: "q")
+}
+
 fn main() {
   hold("+".repeat(150), depth: 150)
   hold("lllllhhhhh".repeat(15), depth: 0)
+  scroll_in_dialogs()
 
   // A key that's held for long enough outruns any work that each press does on the whole screen.
   // Sending many at once shows that without the wait.
