@@ -1,0 +1,67 @@
+import sim
+import ./app { App }
+import ./bookmarks { Bookmark }
+import ./panels { Panel }
+import ./place { Place }
+import ./remote { FarEnd, Link, Remote }
+
+// At 80 by 24, every dialog covers the middle, and none the corner.
+table Input    | bytes: Str {
+  letter       | "x"
+  arrow        | "\x1b[B"
+  closing      | "q"
+  wheel_middle | "\x1b[<65;41;12M"
+  wheel_corner | "\x1b[<64;1;1M"
+  click_middle | "\x1b[<0;41;12M\x1b[<32;42;12M\x1b[<0;42;12m"
+  click_corner | "\x1b[<0;1;1M\x1b[<0;1;1m"
+  paste        | "\x1b[200~++\x1b[201~"
+  focus        | "\x1b[I"
+  unknown      | "\x1b[99q"
+}
+
+type Inputs = List<Input> where 1 <= it.size <= 5
+
+const shelf = List.filled_by(400, depth => {
+  Bookmark { saved: Moment.epoch(), place: Place.home().at_depth(depth) }
+})
+
+// Runs this panel over a stand-in for the picture. Returns how often that was painted, and the
+// frames that were drawn.
+fn paint_under(take panel: Panel, typed: List<(Duration, Text)>) -> (Int, List<Text>) {
+  run_as_written()
+  sim.set_max_delay(0ms)
+  var app = App.new(), paints = 0
+  with FarEnd = Remote { typed }.connect(end: 1m), ScreenIo = Link {}, ScreenIo = Watcher {} {
+    _ = ui.run_without_undo(ui.Options { uses_alt: false }, (edit provider) => {
+      with ui.View = edit provider {
+        if is_last_pass(has_dialog: panel is not :closed) {
+          paints += 1
+          ui.label("picture")
+        }
+
+        panels.show(edit panel, edit app)
+      }
+    })
+
+    (paints, FarEnd.frames().map(((_, frame)) => frame.text()))
+  }
+}
+
+test "no input costs a painting for each event, and no frame lacks the picture" (inputs: Inputs) {
+  panel: Panel = each(:closed, :help, :coordinates("Center", "0\n0i"), :bookmarks(shelf, 0))
+  burst = inputs.map(input => "{input.bytes}").join("").repeat(20)
+  (paints, frames) = paint_under(panel, [(1s, burst)])
+
+  // A few are for the first frame, and for Ctrl-C.
+  expect paints <= 6 and frames.all(frame => frame.starts_with("picture"))
+}
+
+test "fast notches scroll a long list as far as slow ones" {
+  // 350 are more than one read takes.
+  (notch, count) = (Input.wheel_middle.bytes, each(1, 30, 100, 350))
+  slow = List.filled_by(count, n => (100ms * (n + 1), "{notch}"))
+  (_, stepped) = paint_under(:bookmarks(shelf, 0), slow)
+  (_, hurried) = paint_under(:bookmarks(shelf, 0), [(1s, notch.repeat(count))])
+  expect hurried.last() == stepped.last()
+  if count > 12 { expect stepped.last() != stepped.first() }
+}
