@@ -48,8 +48,7 @@
   digits.
 - A held `b` saves at every press, even if it lags, as it does once the file is some 5 MB.
 - Keys and the drawing wait for the terminal to take each frame, which is some 6 MB at 960 by 270.
-- If the mouse is used in a dialog that closes in the same instant, or a key's bytes arrive far
-  apart, the picture may blink for one frame.
+- If a key's bytes arrive far apart, the picture may blink for one frame.
 - Keys that arrive together and spell one of the terminal's own sequences are taken for it, as Esc,
   `[` and `A` are for Up. That takes `[`, `]`, `O`, `P` or `_G` right after the Esc, and more after it.
 - A key that doesn't move the view is handled at once, and the drawing then carries on.

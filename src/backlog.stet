@@ -3,36 +3,37 @@
 //
 // term_ui runs the view several times for each event in a read, and shows only the very last pass,
 // without saying which that is. On a large terminal, painting them all takes longer than a held key
-// takes to repeat. The input itself is passed on untouched, so a miscount can't lose a press.
+// takes to repeat. So the keys are counted as they're read, and counted off as the view gets them.
+// The view isn't shown every other event, such as the mouse in a dialog, so a key that does nothing
+// is added after those. No input is taken away or held back, so a miscount can't lose a press.
 import screen_io { ScreenIo }
 import extra/term_ui as ui
-import extra/tui { Event, InputParser }
+import extra/tui { InputParser }
 
 // A longer paste is parsed in pieces, which makes no difference, since pastes aren't counted.
 const longest_sequence = 4096
 
-// A count may go below 0, since an Esc is only seen to be a key some time after it's read.
+// This is Ctrl-Space.
+const idle_key: u8 = 0
+
+// The count may go below 0, since an Esc is only seen to be a key some time after it's read.
 type Tally {
   keys: Int = 0,
-  mouse_events: Int = 0,
   parser: InputParser = InputParser.new(longest_sequence),
   last_read: MonotonicTime? = none,
   is_sending: Bool = false,
 }
 
-shared port Backlog = Tally {
-  add,
-  remove,
-  clear,
-  has_keys,
-  has_mouse_events,
-  set_sending,
-  has_output,
-}
+shared port Backlog = Tally { add, remove_key, clear, has_keys, set_sending, has_output }
 
 default Backlog = Tally {}
 
-fn Tally.add(edit self, input: [u8], now: MonotonicTime) {
+// Counts the keys of one read, and returns it with a key as its last whole event.
+fn Tally.add(edit self, take input: List<u8>, now: MonotonicTime) -> List<u8> {
+  claim result == old input or any at in 0..=(old input).size {
+    result == (old input)[..at] + [idle_key] + (old input)[at..]
+  }
+
   // After such a pause, term_ui has already dealt with the bytes that were waiting.
   if @last_read is some(then) and @parser.next_timeout() is some(pause) and now - then >= pause {
     @parser.flush()
@@ -40,20 +41,35 @@ fn Tally.add(edit self, input: [u8], now: MonotonicTime) {
   }
 
   @last_read = now
-  @parser.push(input)
-  while @parser.next_without_alt() is some(event) { @count(event, 1) }
+  var end_of_others: Size? = none
+  for n, byte in input {
+    @parser.push([byte])
+    while @parser.next_without_alt() is some(event) {
+      if event is :key(_, _) {
+        @keys += 1
+        end_of_others = none
+      } else if @is_between_events() {
+        end_of_others = n + 1
+      }
+    }
+  }
+
+  if end_of_others is some(at) {
+    input.insert(at, idle_key)
+    @keys += 1
+  }
+
+  input
 }
 
-fn Tally.remove(edit self, event: Event) { @count(event, -1) }
-
-fn Tally.count(edit self, event: Event, change: Int) {
-  if event is :key(_, _) { @keys += change }
-  if event is :mouse(_) { @mouse_events += change }
+// Anywhere else, an added key would break a sequence, or the end of a paste.
+fn Tally.is_between_events(self) -> Bool {
+  @parser.next_timeout() is none and @parser.bytes_to_end_paste() is none
 }
 
-fn Tally.clear(edit self) { (@keys, @mouse_events) = (0, 0) }
+fn Tally.remove_key(edit self) { @keys -= 1 }
+fn Tally.clear(edit self) { @keys = 0 }
 fn Tally.has_keys(self) -> Bool { @keys > 0 }
-fn Tally.has_mouse_events(self) -> Bool { @mouse_events > 0 }
 fn Tally.set_sending(edit self, is_sending: Bool) { @is_sending = is_sending }
 fn Tally.has_output(self) -> Bool { @is_sending }
 
@@ -66,9 +82,8 @@ pub Watcher is ScreenIo {
   fn read(self, max_bytes: Size) -> ScreenIo.read {
     // term_ui is done with one read before it asks for the next, so what's left was miscounted.
     Backlog.clear()
-    answer = ScreenIo.read(max_bytes)
-    if answer is :bytes(input) { Backlog.add(input, Clock.monotonic()) }
-    answer
+    answer = ScreenIo.read(max_bytes - 1)  // This leaves room for the added key.
+    if answer is :bytes(input) { :bytes(Backlog.add(input, Clock.monotonic())) } else { answer }
   }
 
   fn draw(self, text: Str) -> ScreenIo.draw {
@@ -81,26 +96,17 @@ pub Watcher is ScreenIo {
 
 pub fn is_terminal_behind() -> Bool { Backlog.has_output() }
 
-// Returns whether this pass of the view is the one that will be shown. It takes each event off the
-// backlog, so call it before any handler. A dialog keeps the mouse to itself, so while one is open,
-// only keys can be counted off.
-pub fn is_last_pass(has_dialog: Bool) -> Bool {
+// Returns whether this pass of the view is the one that will be shown. It takes each key off the
+// backlog, so call it before any handler.
+pub fn is_last_pass() -> Bool {
   var has_event = false
   ui.intercept_keys(event => {
-    Backlog.remove(event)
+    if event is :key(_, _) { Backlog.remove_key() }
     has_event = true
     false
   })
 
-  ui.on_event(event => {
-    if event is :mouse(_) { Backlog.remove(event) }
-    has_event = true
-    false
-  })
-
-  if not (has_event or Backlog.has_keys() or (not has_dialog and Backlog.has_mouse_events())) {
-    return true
-  }
+  if not (has_event or Backlog.has_keys()) { return true }
 
   // If it's shown after all, another follows at once.
   _ = ui.every("after a miscount", 1ms)

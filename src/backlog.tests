@@ -34,7 +34,7 @@ fn paint_under(take panel: Panel, typed: List<(Duration, Text)>) -> (Int, List<T
   with FarEnd = Remote { typed }.connect(end: 1m), ScreenIo = Link {}, ScreenIo = Watcher {} {
     _ = ui.run_without_undo(ui.Options { uses_alt: false }, (edit provider) => {
       with ui.View = edit provider {
-        if is_last_pass(has_dialog: panel is not :closed) {
+        if is_last_pass() {
           paints += 1
           ui.label("picture")
         }

@@ -174,17 +174,18 @@ test "the picture stays on the screen however the input is split into reads" {
     ["\x1b", "\x1b", "l", "\x1b\x1b\x1b\x1b", "l"],
     ["l\x1b[", "Al\x1b[<64;", "4;5M"],
     ["\x1b[200~++", "++", "\x1b[201~l"],
+    ["?\x1b[<64;4;5M?"],
+    ["\x1b[<64;4;5M\x1b[<64;", "4;5M\x1b[200~+\x1b[20", "1~"],
   )
   expect frames_after(reads).all(has_picture)
 }
 
 test "the picture comes straight back after a miscount" {
-  run_as_written()
-
-  // The wheel goes to the dialog, which is closed again by the time that it's missed.
-  frames = frames_after(["?\x1b[<64;4;5M?"])
-  expect frames.count(frame => not has_picture(frame)) <= 1
-  expect frames.last() is some(last) and has_picture(last)
+  // The frame for + comes between the wheel's first byte and the rest, which are counted as keys.
+  typed: List<(Duration, Text)> = [(20s, "+\x1b"), (20_010ms, "[<64;4;5M")]
+  frames = visit(Remote { typed, size: (16, 20), bytes_per_second: 5000 }, end: 30s).frames
+  expect frames.count(((_, frame)) => not has_picture(frame)) == 1
+  expect frames.last() is some((_, last)) and has_picture(last)
 }
 
 // The autopilot goes the same way each time.
@@ -247,8 +248,8 @@ test "whatever waits with an Esc, both do what they do when they come apart" {
   (before, input) = (each("0a", "0o"), each_input())
   outcomes = [200ms, 0s].map(gap => {
     io.remove("dive-bookmarks.json")
-    typed: List<(Duration, Text)> = [(0s, "+b{before}"), (600ms - gap, "\x1b"), (600ms, input)]
-    Visit { app, has_quit, .. } = visit(Remote { typed, size: (16, 20) }, end: 800ms)
+    typed: List<(Duration, Text)> = [(0s, "+b{before}"), (300ms - gap, "\x1b"), (300ms, input)]
+    Visit { app, has_quit, .. } = visit(Remote { typed, size: (10, 10) }, end: 400ms)
     (has_quit, app.is_on_autopilot(), app.is_on_tour(), app.place, saved_places())
   })
 

@@ -25,7 +25,7 @@ pub fn show(edit app: App, edit panel: Panel, bookmark_file: Path) {
   // The keys get a turn after every slice.
   claim Drawing.advance.calls.size <= 1
 
-  is_shown = backlog.is_last_pass(has_dialog: panel is not :closed)
+  is_shown = backlog.is_last_pass()
   steering_keys(edit app)
   if is_either_pressed(:char('a'), :char(' ')) { toggle_autopilot(edit app) }
   if ui.is_pressed(:char('m')) { app.go_to_copy(ui.elapsed()) }
@@ -43,7 +43,7 @@ pub fn show(edit app: App, edit panel: Panel, bookmark_file: Path) {
       app.fit(across, down)
       ui.on_event(event => {
         if event is :mouse(mouse) { steer_by_mouse(edit app, mouse) }
-        false  // The backlog gets it next.
+        false  // Keys come here too, and Ctrl-C has to get past.
       })
 
       if is_shown {
