@@ -51,6 +51,20 @@ test "the autopilot doesn't wait for ever on a view that stays black" {
   expect app.place.depth == 99
 }
 
+test "the autopilot backs out every eight seconds when slices are slow, as at 960 by 270" {
+  var app = flying_from(Place.home().at_depth(20)), now = 0s
+  for depth in [19, 17, 14, 10] {
+    deadline = now + 8s
+    while app.place.depth > depth {
+      now += 100ms
+      expect now <= deadline
+      app.work(now, fuel: 2000)
+    }
+
+    expect app.place.depth == depth
+  }
+}
+
 // The pictures on terminals of 80 by 24 and 160 by 50, which keep two rows for the status.
 const usual_size: (Cells, Cells) = (80, 22)
 const large_size: (Cells, Cells) = (160, 48)
