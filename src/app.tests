@@ -65,6 +65,37 @@ test "the autopilot backs out every eight seconds when slices are slow, as at 96
   }
 }
 
+type Shallow = Int where 0 <= it <= 100
+type SliceMs = Int where 10 <= it <= 1500
+type SliceTimes = List<SliceMs> where 1 <= it.size <= 4
+
+// So little fuel stands for a picture that's too large to finish.
+test "down to 100 levels, nothing waits eight seconds for a picture, however long slices take" (
+  depth: Shallow,
+  times: SliceTimes,
+  is_at_a_copy: Bool,
+) {
+  var app = flying_from(place_near("0.25", "0.0", depth), size: (4, 2))
+  if is_at_a_copy {
+    app.start_tour(1)
+    app.end_flight()
+  }
+
+  var now = 1h, last_change = now, changes = 0, slices = 0
+  while changes < 3 {
+    (drawn, was_waiting) = (app.drawing.slices, app.activity is :awaiting_picture)
+    now += 1ms * times[slices % times.size]
+    slices += 1
+    expect now - last_change <= 8s
+    app.work(now, fuel: 1)
+
+    // Each move starts a new drawing, even one that goes home from the top.
+    if app.drawing.slices <= drawn or (was_waiting and app.activity is :resting(_)) {
+      (last_change, changes) = (now, changes + 1)
+    }
+  }
+}
+
 // The pictures on terminals of 80 by 24 and 160 by 50, which keep two rows for the status.
 const usual_size: (Cells, Cells) = (80, 22)
 const large_size: (Cells, Cells) = (160, 48)

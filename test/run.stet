@@ -136,7 +136,7 @@ fn autopilot_leaves_the_stripe() {
   var run = Run.start(80, 24)
   run.press("{"+".repeat(20)}a", "pilot  ×1.0e6 ")
   for magnification in ["524,288", "131,072", "16,384", "1,024", "32", "1", "2"] {
-    run.press("", "pilot  ×{magnification} ", patience: 1m)
+    run.press("", "pilot  ×{magnification} ", patience: 8s)
   }
 
   run.quit()
