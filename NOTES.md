@@ -57,7 +57,14 @@
 - In a picture that isn't sharp yet, a coarse block is all black or all colored, as it's drawn. What's
   left on the screen from the last view doesn't count toward the four fifths.
 - Each featureless view makes the autopilot's next retreat a level longer, until it gets past them.
-- The autopilot waits a few seconds for a sharp picture, and then goes by what can be seen.
+- The autopilot waits up to five seconds for a sharp picture, and then goes by what can be seen. So
+  does a tour at a copy, before its rest. Down to 100 levels and up to 960 by 270, each of the
+  autopilot's moves comes within eight seconds of the last, unless a frame takes the terminal seconds.
+- Each level beyond 100 adds at most a tenth of a second to that wait. On an idle machine at 80 by 24,
+  it's 5 to 10 seconds at 1,000 levels, and about a minute at 20,000. At 960 by 270 it's some five
+  times as long.
+- The wait runs from when the view's drawing began, so a resize starts it again. Time spent suspended
+  counts.
 - The autopilot's route is partly drawn by lot. It moves to the next colors every 40 levels.
 - On a terminal as small as 8 by 2 cells, the autopilot may go round in circles.
 - During a glide, the status line names the view that it's gliding to, `b` saves that view, and `m`

@@ -48,7 +48,8 @@ fn Lag.after(take self, move: Move?) -> Lag {
   }
 }
 
-// `period` is that of the copy that the viewer is at.
+// `period` is that of the copy that the viewer is at. `drawn_since` is when the drawing had its
+// first slice.
 pub type App {
   pub readonly place: Place,
   pub readonly period: Period? = none,
@@ -56,6 +57,7 @@ pub type App {
   pub readonly drawing: Drawing,
   pub readonly image: Image,
   pub notices: Board = Board.new(),
+  drawn_since: Duration? = none,
   lag: Lag = :up_to_date,
   palette: Palette = :ocean,
   tour: Tour? = none,
@@ -90,6 +92,7 @@ pub fn App.fit(edit self, columns: Cells, rows: Cells) {
   if grid == @grid() { return }
 
   @drawing = Drawing.new(@place, grid)
+  @drawn_since = none
   @image = Image.blank(grid)
   @lag = :up_to_date
   @glide = none
@@ -106,6 +109,7 @@ fn App.arrive(edit self, take place: Place, move: Move?) {
   proved require not @is_after_a_copy()
 
   @drawing = Drawing.new(place, @grid())
+  @drawn_since = none
   @lag = @lag.after(move)
   @place = place
   @period = none
@@ -244,11 +248,18 @@ pub fn App.next_work(self) -> Duration? {
   }
 }
 
+fn App.has_seen_enough(self, now: Duration) -> Bool {
+  // Down to 100 levels, five seconds of drawing are enough, on any terminal.
+  claim if @place.depth <= 100 and @drawn_since is some(start) and now - start >= 5s { result }
+
+  has_seen_enough(@drawing, @place.depth, waited: now - (@drawn_since else now))
+}
+
 // Whether the autopilot has arrived at this view, and has seen enough of it.
 spec fn App.is_due_to_fly(self, now: Duration) -> Bool {
   @is_on_autopilot()
     and (if @glide is some(last) { last.is_over(now) } else { true })
-    and has_seen_enough(@drawing, @place.depth)
+    and @has_seen_enough(now)
 }
 
 // Whether the viewer is where this course leads. A dive that would leave the set too far behind
@@ -346,6 +357,7 @@ pub fn App.work(edit self, now: Duration, fuel: Size = slice_fuel) {
 
   if @glide is none { @carry_on(now, share) }
   if not @drawing.is_done {
+    @drawn_since = @drawn_since else now
     @drawing.advance(share)
     @image.develop(@drawing.picture, @palette)
   }
@@ -356,16 +368,14 @@ pub fn App.work(edit self, now: Duration, fuel: Size = slice_fuel) {
 fn App.carry_on(edit self, now: Duration, fuel: Size) {
   match @activity {
     :idle => {}
-    :autopilot(_) => if has_seen_enough(@drawing, @place.depth) { @fly(now) }
+    :autopilot(_) => if @has_seen_enough(now) { @fly(now) }
     :searching(_, _) => @search_on(now, fuel)
     :flying(target) => if @place.depth < target.place.depth {
       @fly_toward(target, now)
     } else {
       @end_flight()
     }
-    :awaiting_picture => if has_seen_enough(@drawing, @place.depth) {
-      @activity = :resting(now + rest_time)
-    }
+    :awaiting_picture => if @has_seen_enough(now) { @activity = :resting(now + rest_time) }
     :resting(until) => if now >= until { @start_dive() }
   }
 }

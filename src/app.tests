@@ -15,9 +15,15 @@ fn next_second() -> Duration {
   Clock.now() - Moment.epoch()
 }
 
+// Slices are quick, so that the autopilot has time to see the picture. Other waits are skipped.
+fn App.work_on(edit self, fuel: Size = slice_fuel) {
+  _ = tasks.sleep(if @drawing.is_done or @glide is not none { 1s } else { 1ms })
+  @work(Clock.now() - Moment.epoch(), fuel)
+}
+
 fn App.fly_one_leg(edit self, fuel: Size = slice_fuel) {
   start = @place
-  while @place == start { @work(next_second(), fuel) }
+  while @place == start { @work_on(fuel) }
 }
 
 fn App.shows_a_feature(self) -> Bool {
@@ -63,6 +69,19 @@ test "the autopilot backs out every eight seconds when slices are slow, as at 96
 
     expect app.place.depth == depth
   }
+}
+
+test "the autopilot gives a slow view its time, and the drawing goes on without it" {
+  (depth, wait) = each((30, 5s), (100, 5s), (200, 15s))
+  var app = flying_from(place_near("0.25", "0.0", depth), size: (4, 2))
+  for now in [1m, 1m + wait - 1ms] { app.work(now, fuel: 1) }
+  expect app.place.depth == depth
+
+  is_stopped = each(false, true)
+  if is_stopped { app.stop() }
+  app.work(1m + wait, fuel: 1)
+  expect app.place.depth == if is_stopped { depth } else { depth - 1 }
+  expect app.next_work() == slice_gap
 }
 
 type Shallow = Int where 0 <= it <= 100
@@ -192,7 +211,7 @@ fn touring_from(place: Place, seed: u64 = 1) -> App {
 }
 
 fn App.work_until(edit self, is_there: fn(App) -> Bool) {
-  while not is_there(self) { @work(next_second()) }
+  while not is_there(self) { @work_on() }
 }
 
 test "a tour dives ten levels, flies to a copy, waits for its picture, rests and goes on" {
@@ -206,10 +225,10 @@ test "a tour dives ten levels, flies to a copy, waits for its picture, rests and
   (place, period) = (app.place, app.period else panic("it isn't at a copy"))
   expect_true_copy(place, period)
 
-  // However long that takes, the rest is yet to come.
+  // However many slices that takes, the rest is yet to come.
   while not app.drawing.is_done {
     expect app.activity is :awaiting_picture
-    app.work(next_second())
+    app.work_on()
   }
 
   start = next_second()

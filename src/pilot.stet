@@ -54,9 +54,10 @@ pub fn Pilot.new(seed: u64) -> Pilot {
 fn Pilot.allowance(self, depth: Size) -> Size { @daring * (depth + 2) }
 
 // It waits for the sharp picture, but some take hours. After a few seconds' work, or more where the
-// numbers are very long, it goes by what can be seen.
-pub fn has_seen_enough(drawing: Drawing, depth: Size) -> Bool {
-  drawing.is_done or drawing.slices >= 300 + depth / 4
+// numbers are very long, it goes by what can be seen. Slices take far longer on a large or slow
+// terminal, so the time that it has `waited` is limited too.
+pub fn has_seen_enough(drawing: Drawing, depth: Size, waited: Duration) -> Bool {
+  drawing.is_done or drawing.slices >= 300 + depth / 4 or waited >= 5s + 100ms * max(depth - 100, 0)
 }
 
 pub fn Pilot.decide(edit self, drawing: Drawing, depth: Size) -> Course {
