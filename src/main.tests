@@ -69,11 +69,17 @@ test "without colors, having no terminal is still what's reported" {
   expect main() == 1 and Log.lines is [line] and line.contains("can't use the terminal")
 }
 
-// Counts the colors of the half blocks that a terminal would show, just before it's put back.
-fn colors_shown() -> Size {
-  var screen = tui.Pane.new(80, 24, 0), backgrounds = List<tui.Color>()
+// What a terminal would show, just before it's put back.
+fn last_screen() -> tui.Frame {
+  var screen = tui.Pane.new(80, 24, 0)
   _ = screen.push(Stdout.out.cut_bytes("\x1b[?1049l").0)
-  for row in screen.frame(0).runs() {
+  screen.frame(0)
+}
+
+// Counts the colors of its half blocks.
+fn colors_shown() -> Size {
+  var backgrounds = List<tui.Color>()
+  for row in last_screen().runs() {
     for run in row {
       if run.text.contains("▀") { backgrounds.push_unique(run.style.background) }
     }
@@ -399,4 +405,32 @@ test "if the program ends before Not saved has had its time, it's printed" {
   } else {
     expect Log.lines.is_empty()
   }
+}
+
+// Whether each pixel is black, row by row, in any of the ways that a terminal can be told so.
+fn black_pixels(frame: tui.Frame) -> List<Bool> {
+  var pixels = List<Bool>()
+  for row in frame.runs() {
+    cells = row.flat_map(run => List.filled(run.text.count("▀"), run.style))
+    for style in cells { pixels.push(is_black(style.color)) }
+    for style in cells { pixels.push(is_black(style.background)) }
+  }
+
+  pixels
+}
+
+fn is_black(color: tui.Color) -> Bool {
+  color is :black | :numbered(0) | :numbered(16) | :rgb(0, 0, 0)
+}
+
+test "in 16 colors, silver leaves only the set black" {
+  run_as_written()
+  Stdin.after(1s, "pppp")
+  Stdin.after(2s, "q")
+  expect main() == 0
+
+  black = black_pixels(last_screen())
+  expect black.size == 3520 and black.count(it => it) < 500
+  expect not black[0] and not black[79] and not black[43 * 80] and not black[3519]
+  expect black[22 * 80 + 50]
 }
