@@ -1,9 +1,11 @@
 // These tests run the real main on a fake terminal. Time is simulated, so waiting takes no time.
+import colors { ColorSupport }
 import sim
 import sockets { FakeSignals }
 import system { FakeDisk, FakeEnv, FakeLog, FakeStdin, FakeStdout }
 import unix { FakeTerminal }
 import extra/tui
+import ./palette { Palette }
 import ./place { Place }
 import ./remote { FarEnd, Link, Remote }
 
@@ -338,10 +340,10 @@ test "what waited behind Not saved shows afterward, if it still applies" {
 
 test "a key that's pressed once Not saved shows has its notice at once" {
   seen = visit(Remote { typed: [(1s, "b"), (2s, "p")] }, end: 6s, no_folder)
-  expect seen.notices() is [_, _, colors, _]
-    and colors.text == "Colors: ember"
-    and colors.from < 2100ms
-    and colors.has_three_seconds_from(colors.from)
+  expect seen.notices() is [_, _, answer, _]
+    and answer.text == "Colors: ember"
+    and answer.from < 2100ms
+    and answer.has_three_seconds_from(answer.from)
 }
 
 // Only the first three have a notice of their own.
@@ -433,4 +435,34 @@ test "in 16 colors, silver leaves only the set black" {
   expect black.size == 3520 and black.count(it => it) < 500
   expect not black[0] and not black[79] and not black[43 * 80] and not black[3519]
   expect black[22 * 80 + 50]
+}
+
+const supports: [ColorSupport; 3] = [:ansi16, :ansi256, :true_color]
+
+type Clicks = List<(u8, u8)> where it.size <= 4
+
+test "in any colors, what's wholly outside the set isn't black, and what's wholly inside is" (
+  clicks: Clicks,
+  palette: Palette,
+) {
+  keys = clicks.map(((x, y)) => "\x1b[<0;{1 + x % 24};{1 + y % 8}M").join("")
+  typed: List<(Duration, Text)> = [(0s, keys + "p".repeat(Int(palette)) + "x")]
+  seen = visit(Remote { typed, size: (24, 10), support: each(supports) }, end: 2s)
+  (_, screen) = seen.frames.last() else panic("nothing was drawn")
+  for n, is_shown_black in black_pixels(screen) {
+    samples = seen.app.drawing.picture.pixel_samples(n % 24, n / 24)
+    if samples.all(sample => sample is :escaped(_)) { expect not is_shown_black }
+    if samples.all(sample => sample is :inside) { expect is_shown_black }
+  }
+}
+
+test "nor is the outside black in a glide, a zoom or a change of colors" {
+  // This is far from the set, so the autopilot backs out, and the colors change on the way.
+  start = "kkkkk{"+".repeat(30)}{"p".repeat(each(0..5))}"
+  typed: List<(Duration, Text)> = [(0s, start), (1s, "+"), (2s, "a"), (2100ms, "p")]
+  seen = visit(Remote { typed, size: (16, 8), support: each(supports) }, end: 4s)
+  expect seen.app.place.depth == 25
+  for (time, frame) in seen.frames {
+    if time > 500ms { expect not black_pixels(frame).has(true) }
+  }
 }

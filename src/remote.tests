@@ -10,6 +10,7 @@ pub data Remote {
   typed: List<(Duration, Text)>,
   size: (Int, Int) = (80, 24),
   bytes_per_second: Int = 1_000_000_000,
+  support: colors.ColorSupport = :true_color,
 }
 
 // Each frame comes with the time that the last of it arrived.
@@ -21,7 +22,7 @@ pub type Session {
   frames: List<(Duration, tui.Frame)> = [],
 }
 
-pub shared port FarEnd = Session { size, time_to_send, show, time_to_input, take_input, frames }
+pub shared port FarEnd = Session { size, support, time_to_send, show, time_to_input, take_input, frames }
 
 // It types Ctrl-C at `end`.
 pub fn Remote.connect(self, end: Duration) -> Session {
@@ -30,6 +31,7 @@ pub fn Remote.connect(self, end: Duration) -> Session {
 }
 
 fn Session.size(self) -> (Int, Int) { @remote.size }
+fn Session.support(self) -> colors.ColorSupport { @remote.support }
 fn Session.frames(self) -> List<(Duration, tui.Frame)> { @frames }
 fn Session.time_to_send(self, size: Size) -> Duration { 1s * size / @remote.bytes_per_second }
 
@@ -55,7 +57,7 @@ pub data Link {}
 
 pub Link is ScreenIo {
   fn size(self) -> (Int, Int) { FarEnd.size() }
-  fn palette(self) -> colors.ColorSupport { :true_color }
+  fn palette(self) -> colors.ColorSupport { FarEnd.support() }
   fn is_full_screen(self) -> Bool { true }
   fn hold(self) {}
   fn release(self) {}
