@@ -26,6 +26,8 @@
 12. After a save, the list's top line opens the view that I saved.
 13. I always get to see that a save failed. Nothing that a search, a flight, a tour or the autopilot
     says replaces `Not saved`.
+14. What's wholly outside the set never looks like the set: a pixel whose samples have all escaped is
+    never black, whatever the colors.
 
 ## Other rules
 - The center stays within 3 of 0 on each axis, and zooming out stops at the first view.
@@ -40,6 +42,8 @@
   highest limit takes about 300 MB. The drawing doesn't give up any sooner on a slow view, even if
   it takes hours, since a right picture is worth the wait.
 - Colors are fitted to each view, so a point's color changes as the view does.
+- In 16 colors, the outside is dark gray wherever black would be nearer. A pixel on the set's very
+  edge is rounded as usual.
 - Keys are read between slices of work, which take some tens of milliseconds. A slice includes at
   least one whole fixed-point iteration, which takes tenths of a second by ×10³⁰⁰⁰⁰⁰.
 - On an idle machine with four cores, at up to 960 by 270, the next key acts within a second however

@@ -6,8 +6,14 @@ import ./palette { Color, Coloring, Palette, black }
 import ./picture { Picture, Sample, first_stride }
 
 // `blur` is the distance between the samples that the color came from. `counts` has their escape
-// times, so that a glide can give it another view's colors.
-type Pixel { color: Color, blur: Size, counts: [F64; 4] = [no_escape; 4] }
+// times, so that a glide can give it another view's colors. It `is_outside` if every sample that
+// went into the color has escaped.
+type Pixel { color: Color, blur: Size, is_outside: Bool, counts: [F64; 4] = [no_escape; 4] }
+
+fn Pixel.of(counts: [F64; 4], blur: Size, coloring: Coloring) -> Pixel {
+  is_outside = counts.all(count => count < no_escape)
+  Pixel { color: average(counts, coloring), blur, is_outside, counts }
+}
 
 const no_escape = F64.infinity()
 
@@ -17,7 +23,7 @@ const pixel_size = F64(samples_per_pixel)
 // Where a pixel's samples are, from its middle.
 const sample_spots = [(-0.5, -0.5), (0.5, -0.5), (-0.5, 0.5), (0.5, 0.5)]
 
-const blank_pixel = Pixel { color: black, blur: first_stride }
+const blank_pixel = Pixel { color: black, blur: first_stride, is_outside: false }
 
 // `coloring` is that of the newest pixels.
 pub type Image {
@@ -33,6 +39,7 @@ pub fn Image.blank(grid: Grid) -> Image {
 }
 
 pub fn Image.at(self, x: Int, y: Int) -> Color { @pixels[y * @width + x].color }
+pub fn Image.is_outside(self, x: Int, y: Int) -> Bool { @pixels[y * @width + x].is_outside }
 
 // Colors the pixels from what's known of the picture.
 pub fn Image.develop(edit self, picture: Picture, palette: Palette) {
@@ -42,8 +49,7 @@ pub fn Image.develop(edit self, picture: Picture, palette: Palette) {
     y = start / @width
     for x, edit pixel in row {
       if blur_at(picture, x, y) is some(blur) and blur <= pixel.blur {
-        counts = escape_times(picture.pixel_samples(x, y))
-        pixel = Pixel { color: average(counts, coloring), blur, counts }
+        pixel = Pixel.of(escape_times(picture.pixel_samples(x, y)), blur, coloring)
       }
     }
   })
@@ -80,7 +86,7 @@ fn average(counts: [F64; 4], coloring: Coloring) -> Color {
 pub fn Image.recolor(edit self, coloring: Coloring) {
   @coloring = coloring
   @pixels.parallel_chunks(@width, (_, edit row) => {
-    for edit pixel in row { pixel.color = average(pixel.counts, coloring) }
+    for edit pixel in row { pixel = Pixel.of(pixel.counts, pixel.blur, coloring) }
   })
 }
 
@@ -123,6 +129,7 @@ pub fn Image.part_way(self, to: Image, move: Move, share: F64) -> Image {
     Pixel {
       ..later,
       color: earlier.color.toward(later.color, new_weight / (old_weight + new_weight)),
+      is_outside: earlier.is_outside and later.is_outside,
     }
   })
 }
@@ -158,7 +165,14 @@ fn Image.pixel_near(self, across: F64, down: F64) -> Pixel? {
   (top, bottom) = (y.to_int_clamped(0, @height - 1), y.ceil().to_int_clamped(0, @height - 1))
   upper = @at(left, top).toward(@at(right, top), x - x.floor())
   lower = @at(left, bottom).toward(@at(right, bottom), x - x.floor())
-  Pixel { color: upper.toward(lower, y - y.floor()), blur: @pixels[top * @width + left].blur }
+  Pixel {
+    color: upper.toward(lower, y - y.floor()),
+    blur: @pixels[top * @width + left].blur,
+    is_outside: @is_outside(left, top)
+      and @is_outside(right, top)
+      and @is_outside(left, bottom)
+      and @is_outside(right, bottom),
+  }
 }
 
 // A move that reaches beyond this view passes over two corners that neither image has.

@@ -29,13 +29,14 @@ const time_to_stop = 5s
 // Runs the view until it ends.
 fn explore(edit app: App, bookmark_file: Path) -> ui.Ending {
   var panel = Panel.closed
+  support = ScreenIo.palette()
 
   // Keys that wait for the terminal arrive together, and Esc and a key would then look like Alt.
   options = ui.Options { uses_alt: false }
   with ScreenIo = backlog.Watcher {} {
     // `ui.run` would copy the whole drawing for each event.
     ui.run_without_undo(options, (edit provider) => with ui.View = edit provider {
-      view.show(edit app, edit panel, bookmark_file)
+      view.show(edit app, edit panel, bookmark_file, support)
     })
   }
 }

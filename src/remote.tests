@@ -22,7 +22,15 @@ pub type Session {
   frames: List<(Duration, tui.Frame)> = [],
 }
 
-pub shared port FarEnd = Session { size, support, time_to_send, show, time_to_input, take_input, frames }
+pub shared port FarEnd = Session {
+  size,
+  support,
+  time_to_send,
+  show,
+  time_to_input,
+  take_input,
+  frames,
+}
 
 // It types Ctrl-C at `end`.
 pub fn Remote.connect(self, end: Duration) -> Session {

@@ -1,4 +1,5 @@
 // What the screen shows, and what each key does.
+import colors { ColorSupport }
 import extra/term_ui as ui
 import extra/tui { Frame, Key, MouseEvent, Style }
 import ./app { App }
@@ -7,12 +8,12 @@ import ./drawing { Drawing }
 import ./grid { Cells, samples_per_pixel }
 import ./image { Image }
 import ./movement { Move }
-import ./palette { Color }
 import ./panels { Panel }
 import ./place { Place }
 import ./status
 
 const notice_style = Style { color: :yellow, bold: true }
+const dark_gray = tui.Color.numbered(8)
 
 // Each check on a slow terminal paints the picture again, so they mustn't come often.
 const terminal_check_gap = 500ms
@@ -21,7 +22,7 @@ const key_hints = "arrows move  +/- zoom  a pilot  m copy  t tour  b save  o ope
 
 // This runs again after every key or timer, so the state changes only inside handlers, apart from
 // `fit`, `catch_up` and `keep_time`, which are safe to repeat.
-pub fn show(edit app: App, edit panel: Panel, bookmark_file: Path) {
+pub fn show(edit app: App, edit panel: Panel, bookmark_file: Path, support: ColorSupport) {
   // The keys get a turn after every slice.
   claim Drawing.advance.calls.size <= 1
 
@@ -48,7 +49,7 @@ pub fn show(edit app: App, edit panel: Panel, bookmark_file: Path) {
 
       if is_shown {
         app.catch_up()
-        ui.canvas((edit frame) => paint(edit frame, app.shown()))
+        ui.canvas((edit frame) => paint(edit frame, app.shown(), support))
       }
     }
   })
@@ -87,18 +88,31 @@ fn wake_for_notice(app: App) {
 }
 
 // Each cell shows two pixels: the upper as a half block, and the lower as its background.
-fn paint(edit frame: Frame, image: Image) {
+fn paint(edit frame: Frame, image: Image, support: ColorSupport) {
   for row in 0..image.height / 2 {
     for column in 0..image.width {
-      upper = terminal_color(image.at(column, 2 * row))
-      lower = terminal_color(image.at(column, 2 * row + 1))
+      upper = pixel_color(image, column, 2 * row, support)
+      lower = pixel_color(image, column, 2 * row + 1, support)
       frame.put(column, row, "▀", Style { color: upper, background: lower })
     }
   }
 }
 
-fn terminal_color(color: Color) -> tui.Color {
-  :rgb(level(color.red), level(color.green), level(color.blue))
+// Black is kept for the set, so where the outside would be rounded to it, that's dark gray instead.
+fn pixel_color(image: Image, x: Int, y: Int, support: ColorSupport) -> tui.Color {
+  color = image.at(x, y)
+  (red, green, blue) = (level(color.red), level(color.green), level(color.blue))
+  if support is :ansi16 and image.is_outside(x, y) and is_black_in_16(red, green, blue) {
+    return dark_gray
+  }
+
+  :rgb(red, green, blue)
+}
+
+// This is how tui rounds a color: one with little hue is a gray, and the darkest gray is black.
+fn is_black_in_16(red: u8, green: u8, blue: u8) -> Bool {
+  brightest = max(red, max(green, blue))
+  brightest < 64 and brightest - min(red, min(green, blue)) < 24
 }
 
 fn level(part: F32) -> u8 { u8((F64(part) + 0.5).to_int_clamped(0, 255)) }

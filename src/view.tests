@@ -1,4 +1,3 @@
-import colors
 import file_details
 import io
 import json
@@ -27,7 +26,7 @@ const file: Path = "dive-bookmarks.json"
 
 fn Rig.frame(edit self) -> Frame {
   @session.render((edit provider) => with ui.View = edit provider {
-    show(edit @app, edit @panel, file)
+    show(edit @app, edit @panel, file, :true_color)
   })
 }
 
@@ -229,6 +228,18 @@ test "p changes the colors" {
   var rig = Rig.new((40, 10))
   before = rig.wait(10).runs()[0]
   expect rig.press("p").contains("Colors: ember") and rig.frame().runs()[0] != before
+}
+
+test "it knows which colors are rounded to black in 16" {
+  levels: List<u8> = List.filled_by(66, n => u8(n)) + [100, 255]
+  for red in levels {
+    for green in levels {
+      for blue in levels {
+        run = tui.Run { text: "x", style: Style { color: :rgb(red, green, blue) } }
+        expect is_black_in_16(red, green, blue) == tui.format_runs([run], :ansi16).contains(";30m")
+      }
+    }
+  }
 }
 
 test "a later run goes back to exactly the bookmarked place, on another terminal" {
@@ -785,7 +796,7 @@ type SlowTerminal { delay: Duration }
 
 SlowTerminal is ScreenIo {
   fn size(self) -> (Int, Int) { (40, 10) }
-  fn palette(self) -> colors.ColorSupport { :true_color }
+  fn palette(self) -> ColorSupport { :true_color }
   fn is_full_screen(self) -> Bool { true }
   fn hold(self) {}
   fn release(self) {}
@@ -815,7 +826,7 @@ test "the drawing waits for a slow terminal, and carries on after each frame" {
   with ScreenIo = SlowTerminal { delay }, ScreenIo = backlog.Watcher {} {
     _ = tasks.within(delay * 3 + delay / 2, () => {
       ui.run_without_undo((edit provider) => with ui.View = edit provider {
-        show(edit app, edit panel, file)
+        show(edit app, edit panel, file, :true_color)
       })
     })
   }
