@@ -28,16 +28,15 @@ pub spec fn Board.keeps_warning_of(self, earlier: Board) -> Bool {
 }
 
 pub fn Board.post(edit self, kind: Kind, take text: Text) {
-  spec notice = Notice { kind, text: old text }
-
-  // A report never replaces a warning, and a key that's pressed before it can be seen doesn't.
-  spec has_to_wait = (old self).has_warning()
-    and (kind is :report or (kind is :answer and (old @stage) is not :seen(_)))
-  claim if has_to_wait {
-    @keeps_warning_of(old self) and @waiting == notice
-  } else {
-    @showing == notice and @stage is :posted
+  // A report never replaces a warning, and only another warning replaces one that's yet to be seen.
+  claim if kind is :report or (kind is :answer and (old @stage) is not :seen(_)) {
+    @keeps_warning_of(old self)
   }
+
+  // A notice shows with all of its time ahead of it, or else it waits for a warning.
+  spec notice = Notice { kind, text: old text }
+  claim (@showing == notice and @stage is :posted)
+    or (@waiting == notice and @has_warning() and kind is not :warning)
 
   is_kept_waiting = match kind {
     :warning => false
@@ -78,14 +77,10 @@ fn Board.show_next(edit self) { (@showing, @stage) = (@waiting.take(), :posted) 
 // Call this before painting a frame, if the terminal has taken all the earlier ones. It's safe to
 // repeat.
 pub fn Board.keep_time(edit self, now: Duration) {
-  // A notice stays until three seconds after the first later frame.
-  claim if (old @showing) is some(notice) {
-    match old @stage {
-      :posted => @showing == notice and @stage == :painted(now)
-      :painted(at) => @showing == notice
-        and @stage == if now > at { :seen(now + 3s) } else { :painted(at) }
-      :seen(until) => if now < until { self == old self } else { @showing == old @waiting }
-    }
+  // A notice has three seconds from when it's known to be seen, and doesn't go before they're over.
+  claim if @stage is :seen(until) and @stage != old @stage { until == now + 3s }
+  claim if (old @showing) is not none and @showing != old @showing {
+    (old @stage) is :seen(until) and now >= until
   }
 
   if @stage is :seen(until) and now >= until { @show_next() }
