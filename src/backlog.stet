@@ -4,8 +4,8 @@
 // term_ui runs the view several times for each event in a read, and shows only the very last pass,
 // without saying which that is. On a large terminal, painting them all takes longer than a held key
 // takes to repeat. So the keys are counted as they're read, and counted off as the view gets them.
-// The view isn't shown every other event, such as the mouse in a dialog, so a key that does nothing
-// is added after those. No input is taken away or held back, so a miscount can't lose a press.
+// Other events may never reach it, as the mouse doesn't in a dialog, so a key that does nothing is
+// added after those. No input is taken away or held back, so a miscount can't lose a press.
 import screen_io { ScreenIo }
 import extra/term_ui as ui
 import extra/tui { InputParser }
