@@ -37,6 +37,7 @@ test "bookmarks go in the file that's named, or else in the usual one" {
 
 test "Ctrl-C isn't a success" {
   run_as_written()
+  if each(false, true) { Stdin.after(500ms, "?") }
   Stdin.after(1s, "\x03")
   expect main() == 130
 }
@@ -196,6 +197,26 @@ test "the picture comes straight back after a miscount" {
   expect frames.last() is some((_, last)) and has_picture(last)
 }
 
+test "a click off the picture, a right click, a paste and Ctrl-Space change nothing" {
+  input: Text = each(
+    "\x1b[<0;41;23M\x1b[<0;41;23m",
+    "\x1b[<2;41;12M\x1b[<2;41;12m",
+    "\x1b[200~++\x1b[201~",
+    "\x00",
+  )
+  seen = visit(Remote { typed: [(2s, input)] }, end: 3s)
+  before = seen.screen_at(1s)
+  expect before.text().contains("sharp  ×1 ")
+  expect seen.frames.all(((time, frame)) => time < 1s or frame.runs() == before.runs())
+}
+
+test "the list of keys ignores the other keys, and q only closes it" {
+  seen = visit(Remote { typed: [(2s, "?"), (3s, "+lpbm"), (4s, "q"), (6s, "?")] }, end: 7s)
+  expect seen.screen_at(1s).text().contains("\narrows move")
+  expect seen.screen_at(5s).runs() == seen.screen_at(1s).runs() and Fs.files.is_empty()
+  expect seen.screen_at(7s).text().contains("Keys") and not seen.has_quit
+}
+
 // The autopilot goes the same way each time.
 data SameLot {}
 
@@ -216,6 +237,11 @@ fn visit(far: Remote, end: Duration, file: Path = "dive-bookmarks.json") -> Visi
     has_quit = explore(edit app, file) is :quit
     Visit { app, has_quit, frames: FarEnd.frames() }
   }
+}
+
+fn Visit.screen_at(self, time: Duration) -> tui.Frame {
+  (_, frame) = @frames.last_where(((shown, _)) => shown <= time) else panic("nothing was drawn")
+  frame
 }
 
 // 1 Mbit/s.
@@ -346,6 +372,30 @@ test "a key that's pressed once Not saved shows has its notice at once" {
     and answer.has_three_seconds_from(answer.from)
 }
 
+test "a refused move replaces Not saved at once, and then the hints are back" {
+  seen = visit(Remote { typed: [(1s, "b"), (2s, "-")] }, end: 6s, no_folder)
+  [_, warning, answer, hints] = seen.notices() else panic("it said {seen.notices().size} things")
+  expect warning.text.starts_with("Not saved") and answer.text == "There's nothing more out there."
+  expect answer.from < 2100ms and answer.has_three_seconds_from(answer.from)
+  expect hints.text.starts_with("arrows move")
+}
+
+test "a save during a flight has its three seconds, and is of the view on the way" {
+  set_time_limit(120s)
+  seen = visit(Remote { typed: [(1s, "m"), (3300ms, "b"), (8s, "o")] }, end: 9s)
+  expect seen.screen_at(3299ms).text().contains("\nflight  ×8 ")
+  expect seen.notices() is [_, _, saved, _]
+    and saved.text == "Bookmarked ×8 in dive-bookmarks.json"
+    and saved.has_three_seconds_from(saved.from)
+  expect seen.screen_at(7s).text().contains("\nsharp  ×32  period 3  ")
+
+  listing = seen.screen_at(9s).text()
+  expect listing.lines().filter(line => line.contains("│") and line.contains("×")) is [only]
+    and only.contains(" ×8 ")
+    and only.contains(" -1.7548 +0.0000i")
+    and not only.contains("period")
+}
+
 // Only the first three have a notice of their own.
 table Press | keys: Str {
   colors    | "p"
@@ -409,6 +459,16 @@ test "if the program ends before Not saved has had its time, it's printed" {
   }
 }
 
+test "Not saved is printed after SIGTERM too" {
+  run_as_written()
+  Env.arguments = ["no/x.json"]
+  Stdin.after(1s, "b")
+  Signals.after(2s, :term)
+  _ = main()
+  expect Terminal.mode is :normal and Signals.exit_signal == :term
+  expect Log.lines == ["dive: Not saved: no such file or folder (no/x.json)"]
+}
+
 // Whether each pixel is black, row by row, in any of the ways that a terminal can be told so.
 fn black_pixels(frame: tui.Frame) -> List<Bool> {
   var pixels = List<Bool>()
@@ -435,6 +495,19 @@ test "in 16 colors, silver leaves only the set black" {
   expect black.size == 3520 and black.count(it => it) < 500
   expect not black[0] and not black[79] and not black[43 * 80] and not black[3519]
   expect black[22 * 80 + 50]
+}
+
+test "in 256 colors, p goes round five palettes that leave as much black" {
+  typed: List<(Duration, Text)> = [(2s, "p"), (4s, "p"), (6s, "p"), (8s, "p"), (10s, "p")]
+  seen = visit(Remote { typed, support: :ansi256 }, end: 12s)
+  for n, name in ["ember", "forest", "orchid", "silver", "ocean"] {
+    screen = seen.screen_at(2s * n + 3s)
+    black = black_pixels(screen)
+    expect screen.text().contains("Colors: {name}")
+    expect black.size == 3520 and black.count(it => it) == 423
+  }
+
+  expect seen.screen_at(11s).runs()[..22] == seen.screen_at(1s).runs()[..22]
 }
 
 const supports: [ColorSupport; 3] = [:ansi16, :ansi256, :true_color]

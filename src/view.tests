@@ -22,6 +22,13 @@ fn Rig.new(size: (Int, Int) = (80, 24)) -> Rig {
   rig
 }
 
+// At the first view, once it's drawn.
+fn Rig.sharp() -> Rig {
+  var rig = Rig.new()
+  _ = rig.wait_for("sharp")
+  rig
+}
+
 const file: Path = "dive-bookmarks.json"
 
 fn Rig.frame(edit self) -> Frame {
@@ -66,6 +73,16 @@ test "the keys move and zoom" {
   expect rig.press("-").contains("×2 ")
   _ = rig.press("0")
   expect rig.app.place == Place.home()
+}
+
+test "=, _, Home and Space stand in for +, -, 0 and a" {
+  var rig = Rig.sharp()
+  _ = rig.press("==_")
+  _ = rig.wait_for("sharp")
+  expect rig.status_line() == "sharp  ×2  floats  1,024 iterations  -0.7500 +0.0000i"
+  expect rig.press("\x1b[H").contains("  ×1  ") and rig.app.place == Place.home()
+  expect rig.press(" ").contains("\npilot  ×1 ") and rig.app.is_on_autopilot()
+  expect not rig.press(" ").contains("\npilot") and rig.app.activity is :idle
 }
 
 test "a click dives into a spot, and the wheel zooms around one" {
@@ -778,6 +795,20 @@ test "c shows as many digits as the depth calls for" {
   screen = rig.press("c")
   expect screen.contains("-0.1234567890123456789012345678901234 ")
   expect screen.contains("+0.7500000000000000000000000000000000i")
+}
+
+test "the coordinates hold still while the autopilot dives on behind them" {
+  set_time_limit(120s)
+  var rig = Rig.sharp()
+  _ = rig.press("ac")
+  screen = rig.wait(40, gap: 100ms).text()
+  depth = rig.app.place.depth
+  expect depth >= 2 and screen.contains("Center at ×1 ")
+  expect screen.contains("-0.7500 ") and screen.contains("+0.0000i ")
+
+  expect not rig.press("c").contains("Center at")
+  _ = rig.wait(20, gap: 100ms)
+  expect rig.app.is_on_autopilot() and rig.app.place.depth > depth
 }
 
 type Small = Int where 0 <= it <= 12
