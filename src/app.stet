@@ -26,7 +26,7 @@ const no_copy_notice = "No small copy found here."
 const edge_notice = "There's nothing more out there."
 
 // What moves the viewer, apart from their own steering. A tour goes through all but the first in
-// turn, and only a tour has the last two.
+// turn, and only a tour has the last two. A flight is the way down to a copy that a search found.
 pub type Activity =
   | idle
   | autopilot(Pilot)
@@ -104,17 +104,39 @@ pub fn App.fit(edit self, columns: Cells, rows: Cells) {
 spec fn App.is_after_a_copy(self) -> Bool { @activity is :searching(_, _) | :flying(_) }
 spec fn App.is_stopped(self) -> Bool { @activity is :idle and not @is_on_tour() }
 
+// Whether what's going on could carry on from this place. A search is tied to the view that it
+// began in, and a flight has to end on its copy.
+spec fn App.can_carry_on_at(self, place: Place, period: Period?) -> Bool {
+  match @activity {
+    :searching(_, _) => false
+    :flying(target) =>
+      place.depth < target.place.depth or (place == target.place and period == target.period)
+    else => true
+  }
+}
+
 // Whatever was being drawn is abandoned. `move` is the way there, or none for a jump.
-fn App.arrive(edit self, take place: Place, move: Move?) {
-  proved require not @is_after_a_copy()
+fn App.arrive(edit self, take place: Place, move: Move?, period: Period? = none) {
+  proved require @can_carry_on_at(place, period)
 
   @drawing = Drawing.new(place, @grid())
   @drawn_since = none
   @lag = @lag.after(move)
   @place = place
-  @period = none
+  @period = period
   @glide = none
   @notices.leave_view()
+}
+
+// Arrives at once, and lets the screen follow smoothly. A jump is shown as a fade.
+fn App.glide_to(edit self, take place: Place, move: Move?, now: Duration, period: Period? = none) {
+  proved require @can_carry_on_at(place, period)
+
+  @arrive(place, move, period)
+
+  // The image shows the last view until it catches up.
+  @glide = Glide.new(@image, move else Move {}, now)
+  @catch_up()
 }
 
 // Brings the image up to date, in one go however many keys it has missed.
@@ -129,17 +151,6 @@ pub fn App.catch_up(edit self) {
   }
 }
 
-fn App.make_move(edit self, move: Move) {
-  proved require not @is_after_a_copy()
-
-  place = move.destination(@place, @grid()) else {
-    @notices.post(if @is_on_autopilot() { :report } else { :answer }, edge_notice)
-    return @stop()
-  }
-
-  @arrive(place, move)
-}
-
 // Keys can come faster than a large image can be made or colored, so a key mustn't do either.
 spec fn leaves_pixels_alone() -> Bool {
   Image.blank never called and Image.after never called and Image.develop never called
@@ -151,8 +162,7 @@ pub fn App.jump_to(edit self, place: Place, period: Period? = none) {
   claim leaves_pixels_alone()
 
   @stop()
-  @arrive(place, none)
-  @period = period
+  @arrive(place, none, period)
 }
 
 pub fn App.steer(edit self, move: Move) {
@@ -161,7 +171,8 @@ pub fn App.steer(edit self, move: Move) {
   claim leaves_pixels_alone()
 
   @stop()
-  @make_move(move)
+  place = move.destination(@place, @grid()) else return @notices.post(:answer, edge_notice)
+  @arrive(place, move)
 }
 
 // Moves about an eighth of the picture's height for each step.
@@ -188,11 +199,11 @@ pub fn App.start_autopilot(edit self, seed: u64) {
 
 pub fn App.start_tour(edit self, seed: u64) {
   @tour = Tour.new(seed)
-  @start_dive()
+  @start_dive(@place.depth)
 }
 
-fn App.start_dive(edit self) {
-  if edit @tour is some(route) { @activity = :autopilot(route.set_off(@place.depth)) }
+fn App.start_dive(edit self, from_depth: Size) {
+  if edit @tour is some(route) { @activity = :autopilot(route.set_off(from_depth)) }
 }
 
 // Starts a search, or skips to the end of the flight that one led to.
@@ -256,7 +267,7 @@ fn App.has_seen_enough(self, now: Duration) -> Bool {
 }
 
 // Whether the autopilot has arrived at this view, and has seen enough of it.
-spec fn App.is_due_to_fly(self, now: Duration) -> Bool {
+spec fn App.is_autopilot_due(self, now: Duration) -> Bool {
   @is_on_autopilot()
     and (if @glide is some(last) { last.is_over(now) } else { true })
     and @has_seen_enough(now)
@@ -324,13 +335,13 @@ pub fn App.work(edit self, now: Duration, fuel: Size = slice_fuel) {
   }
 
   // Nor does the autopilot stay there. It goes up, or home if it's at the top.
-  claim if (old self).is_due_to_fly(now) and (old @drawing).picture.is_mostly_black() {
+  claim if (old self).is_autopilot_due(now) and (old @drawing).picture.is_mostly_black() {
     @place.depth < (old @place).depth or @place == Place.home()
   }
 
   // When it's due, it decides from this view, and makes that move. Nothing else moves the viewer,
   // apart from a search or a flight.
-  claim if (old self).is_due_to_fly(now) {
+  claim if (old self).is_autopilot_due(now) {
     any Pilot.decide(_, seen, depth) returned course {
       identical(seen, old @drawing)
         and depth == (old @place).depth
@@ -368,19 +379,19 @@ pub fn App.work(edit self, now: Duration, fuel: Size = slice_fuel) {
 fn App.carry_on(edit self, now: Duration, fuel: Size) {
   match @activity {
     :idle => {}
-    :autopilot(_) => if @has_seen_enough(now) { @fly(now) }
-    :searching(_, _) => @search_on(now, fuel)
+    :autopilot(_) => if @has_seen_enough(now) { @step_autopilot(now) }
+    :searching(_, _) => @step_search(now, fuel)
     :flying(target) => if @place.depth < target.place.depth {
-      @fly_toward(target, now)
+      @step_flight(target, now)
     } else {
       @end_flight()
     }
     :awaiting_picture => if @has_seen_enough(now) { @activity = :resting(now + rest_time) }
-    :resting(until) => if now >= until { @start_dive() }
+    :resting(until) => if now >= until { @start_dive(@place.depth) }
   }
 }
 
-fn App.search_on(edit self, now: Duration, fuel: Size) {
+fn App.step_search(edit self, now: Duration, fuel: Size) {
   :searching(under_way, deadline) = edit @activity else return
 
   // It runs on one core, so it gets the fuel of several lanes.
@@ -392,32 +403,27 @@ fn App.search_on(edit self, now: Duration, fuel: Size) {
   }
 
   @notices.make_way()
-  @fly_toward(target, now)
+  @step_flight(target, now)
 }
 
-// The way home is just a fade.
 fn App.start_new_route(edit self, now: Duration) {
-  glide = Glide.new(@image, Move {}, now)
-  @activity = :idle
-  @arrive(Place.home(), none)
-  @catch_up()
-  @glide = glide
-  @start_dive()
+  proved require @is_on_tour()
+
+  home = Place.home()
+  @start_dive(home.depth)
+  @glide_to(home, none, now)
 }
 
-// Sets off on the next level of a flight.
-fn App.fly_toward(edit self, target: SmallCopy, now: Duration) {
+// Sets off on the first or next level of a flight.
+fn App.step_flight(edit self, target: SmallCopy, now: Duration) {
   (move, place) = next_leg(target, @place, @grid())
-  glide = Glide.new(@image, move, now)
-  @activity = :idle
-  @arrive(place, move)
-  if @place == target.place { @period = target.period }
-  @catch_up()
-  @glide = glide
+  period: Period? = if place == target.place { target.period } else { none }
   @activity = :flying(target)
+  @glide_to(place, move, now, period)
 }
 
-fn App.fly(edit self, now: Duration) {
+// Decides where to go from this view, and sets off.
+fn App.step_autopilot(edit self, now: Duration) {
   claim if (old self).is_on_autopilot() and (old @drawing).picture.is_mostly_black() {
     @place.depth < (old @place).depth or @place == Place.home()
   }
@@ -447,16 +453,14 @@ fn App.fly(edit self, now: Duration) {
   move = match course {
     :dive(part) => dive_toward(part, @grid())
     :back_out(levels) => Move { levels: -levels }
-    :go_home => Move {}
+    :go_home => return @glide_to(Place.home(), none, now)
   }
 
-  glide = Glide.new(@image, move, now)
-  if course is :go_home { @arrive(Place.home(), none) } else { @make_move(move) }
+  place = move.destination(@place, @grid()) else {
+    @notices.post(:report, edge_notice)
+    return @stop()
+  }
 
-  // A move that's refused stops the autopilot.
-  if not @is_on_autopilot() { return }
-
-  @catch_up()
-  @glide = glide
+  @glide_to(place, move, now)
   if course is :dive(_) and @place.depth % levels_per_palette == 0 { @palette = @palette.next() }
 }

@@ -2,7 +2,7 @@ import tasks
 import ./helpers { black_percent, expect_true_copy, finished, place_near }
 import ./survey { survey }
 
-fn flying_from(place: Place, seed: u64 = 1, size: (Cells, Cells) = (24, 8)) -> App {
+fn on_autopilot_at(place: Place, seed: u64 = 1, size: (Cells, Cells) = (24, 8)) -> App {
   var app = App.new()
   app.fit(size.0, size.1)
   app.jump_to(place)
@@ -21,7 +21,7 @@ fn App.work_on(edit self, fuel: Size = slice_fuel) {
   @work(Clock.now() - Moment.epoch(), fuel)
 }
 
-fn App.fly_one_leg(edit self, fuel: Size = slice_fuel) {
+fn App.work_until_moved(edit self, fuel: Size = slice_fuel) {
   start = @place
   while @place == start { @work_on(fuel) }
 }
@@ -32,25 +32,25 @@ fn App.shows_a_feature(self) -> Bool {
 
 test "the autopilot goes past floats and still has something to look at" {
   set_time_limit(120s)
-  var app = flying_from(Place.home(), seed: each(1, 2, 3))
-  for _ in 0..60 { app.fly_one_leg() }
+  var app = on_autopilot_at(Place.home(), seed: each(1, 2, 3))
+  for _ in 0..60 { app.work_until_moved() }
   expect app.place.depth == 60 and app.grid().arithmetic(app.place) is :fixed_point
   expect app.shows_a_feature()
 }
 
 test "the autopilot backs out of a featureless view, and then dives again" {
   (re, im) = each(("-0.1", "0.1"), ("-1.0", "0.0"), ("0.6", "0.6"), ("2.9", "2.9"))
-  var app = flying_from(place_near(re, im, 70))
-  app.fly_one_leg()
+  var app = on_autopilot_at(place_near(re, im, 70))
+  app.work_until_moved()
   expect app.place.depth == 69
 
-  for _ in 0..30 { app.fly_one_leg() }
+  for _ in 0..30 { app.work_until_moved() }
   expect app.place.depth >= 15 and app.shows_a_feature()
 }
 
 test "the autopilot doesn't wait for ever on a view that stays black" {
   // At the cusp, no orbit is decided within millions of iterations.
-  var app = flying_from(place_near("0.25", "0.0", 100), size: (4, 2))
+  var app = on_autopilot_at(place_near("0.25", "0.0", 100), size: (4, 2))
   for _ in 0..325 { app.work(0s, fuel: 2000) }
   expect app.place.depth == 100 and not app.drawing.is_done
   app.work(0s, fuel: 2000)
@@ -58,7 +58,7 @@ test "the autopilot doesn't wait for ever on a view that stays black" {
 }
 
 test "the autopilot backs out every eight seconds when slices are slow, as at 960 by 270" {
-  var app = flying_from(Place.home().at_depth(20)), now = 0s
+  var app = on_autopilot_at(Place.home().at_depth(20)), now = 0s
   for depth in [19, 17, 14, 10] {
     deadline = now + 8s
     while app.place.depth > depth {
@@ -73,7 +73,7 @@ test "the autopilot backs out every eight seconds when slices are slow, as at 96
 
 test "the autopilot gives a slow view its time, and the drawing goes on without it" {
   (depth, wait) = each((30, 5s), (100, 5s), (200, 15s))
-  var app = flying_from(place_near("0.25", "0.0", depth), size: (4, 2))
+  var app = on_autopilot_at(place_near("0.25", "0.0", depth), size: (4, 2))
   for now in [1m, 1m + wait - 1ms] { app.work(now, fuel: 1) }
   expect app.place.depth == depth
 
@@ -94,7 +94,7 @@ test "down to 100 levels, nothing waits eight seconds for a picture, however lon
   times: SliceTimes,
   is_at_a_copy: Bool,
 ) {
-  var app = flying_from(place_near("0.25", "0.0", depth), size: (4, 2))
+  var app = on_autopilot_at(place_near("0.25", "0.0", depth), size: (4, 2))
   if is_at_a_copy {
     app.start_tour(1)
     app.end_flight()
@@ -124,7 +124,7 @@ fn App.expect_retreat_to_the_top(edit self, moves: Size) {
   for _ in 0..moves {
     before = @place.depth
     if before <= 2 { break }
-    @fly_one_leg(fuel: 5000)
+    @work_until_moved(fuel: 5000)
     expect @place.depth < before
   }
 
@@ -133,44 +133,44 @@ fn App.expect_retreat_to_the_top(edit self, moves: Size) {
 
 test "the autopilot leaves the stripe below the first view, and finds something to see" {
   set_time_limit(120s)
-  var app = flying_from(Place.home().at_depth(20), seed: each(1, 2), size: usual_size)
-  app.fly_one_leg(fuel: 5000)
+  var app = on_autopilot_at(Place.home().at_depth(20), seed: each(1, 2), size: usual_size)
+  app.work_until_moved(fuel: 5000)
   expect app.place.depth == 19
   app.expect_retreat_to_the_top(moves: 7)
 
-  for _ in 0..20 { app.fly_one_leg() }
+  for _ in 0..20 { app.work_until_moved() }
   expect app.place.depth >= 10 and black_percent(finished(app.place, app.grid())) < 50
 }
 
 test "the autopilot backs all the way out from far down that stripe" {
   set_time_limit(120s)
-  var app = flying_from(Place.home().at_depth(30), size: each(usual_size, large_size))
+  var app = on_autopilot_at(Place.home().at_depth(30), size: each(usual_size, large_size))
   app.expect_retreat_to_the_top(moves: 8)
 }
 
 test "the autopilot backs out of a sharp view that's nearly black, but not one that's half black" {
   (depth, next_depth) = each((3, 2), (1, 2))
-  var app = flying_from(Place.home().at_depth(depth), size: usual_size)
+  var app = on_autopilot_at(Place.home().at_depth(depth), size: usual_size)
   while not app.drawing.is_done { app.work(0s) }
-  app.fly_one_leg()
+  app.work_until_moved()
   expect app.place.depth == next_depth
 }
 
 test "the autopilot backs out of a black view with a wedge of color" {
   set_time_limit(120s)
-  var app = flying_from(place_near("-1.75", "0.0", 14), size: usual_size)
-  app.fly_one_leg()
+  var app = on_autopilot_at(place_near("-1.75", "0.0", 14), size: usual_size)
+  app.work_until_moved()
   expect app.place.depth == 13
 }
 
 test "the autopilot dives toward a thin filament on a dark color" {
-  var app = flying_from(place_near("0.0", "1.0", 40), size: usual_size)
-  app.fly_one_leg()
+  var app = on_autopilot_at(place_near("0.0", "1.0", 40), size: usual_size)
+  app.work_until_moved()
   expect app.place.depth == 41
 }
 
 test "steering by hand takes over from the autopilot" {
-  var app = flying_from(Place.home())
+  var app = on_autopilot_at(Place.home())
   if each(true, false) { app.pan(1, 0) } else { app.jump_to(Place.home()) }
   place = app.place
   for _ in 0..30 { app.work(next_second()) }
@@ -178,15 +178,15 @@ test "steering by hand takes over from the autopilot" {
 }
 
 test "the autopilot changes the colors every 40 levels" {
-  var app = flying_from(place_near("0.0", "1.0", 38))
-  app.fly_one_leg()
+  var app = on_autopilot_at(place_near("0.0", "1.0", 38))
+  app.work_until_moved()
   expect app.palette == :ocean
-  for _ in 0..2 { app.fly_one_leg() }
+  for _ in 0..2 { app.work_until_moved() }
   expect app.palette == :ember
 }
 
 test "the autopilot stops if a screen one pixel wide leads it off the edge" {
-  var app = flying_from(Place.home(), size: (1, 50))
+  var app = on_autopilot_at(Place.home(), size: (1, 50))
   for _ in 0..30 { app.work(next_second()) }
   expect not app.is_on_autopilot()
     and app.notices.showing is some(notice)
@@ -194,7 +194,7 @@ test "the autopilot stops if a screen one pixel wide leads it off the edge" {
 }
 
 test "the screen stays where it is when the autopilot's move is refused" {
-  var app = flying_from(Place.home(), size: (1, 50)), now = 0s
+  var app = on_autopilot_at(Place.home(), size: (1, 50)), now = 0s
   while app.is_on_autopilot() {
     now = next_second()
     app.work(now)
@@ -205,7 +205,7 @@ test "the screen stays where it is when the autopilot's move is refused" {
 }
 
 fn touring_from(place: Place, seed: u64 = 1) -> App {
-  var app = flying_from(place)
+  var app = on_autopilot_at(place)
   app.start_tour(seed)
   app
 }

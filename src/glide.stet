@@ -1,5 +1,5 @@
-// The autopilot's smooth way from one view to the next. It's only a matter of what's shown: the
-// viewer's place is the new view from the start, and that's drawn in the meantime.
+// The smooth way from one view to the next, for the autopilot or a flight. It's only a matter of
+// what's shown: the viewer's place is the new view from the start, and that's drawn meanwhile.
 import ./image { Image }
 import ./movement { Move }
 import ./palette { Coloring }

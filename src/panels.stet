@@ -66,7 +66,7 @@ fn explain(file: Path, raise: fn() -> Text fails io.Error | json.Error) -> Text 
 }
 
 // The digits are worked out just once, since there may be thousands, and so that they hold still
-// while the autopilot flies on.
+// while the autopilot dives on.
 pub fn open_coordinates(place: Place) -> Panel {
   places = status.useful_places(place)
   digits = "{place.re.decimal(places)}\n{place.im.decimal(places)}i"
