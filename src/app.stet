@@ -7,7 +7,7 @@ import ./image { Image }
 import ./movement { Move }
 import ./notices { Board }
 import ./palette { Palette }
-import ./pilot { Course, Pilot, dive_toward, has_seen_enough }
+import ./pilot { Course, Pilot, dive_toward, slices_to_wait, time_to_wait }
 import ./place { Place }
 import ./search { Search, is_wanted }
 import ./small_copy { Period, SmallCopy, max_period }
@@ -259,11 +259,15 @@ pub fn App.next_work(self) -> Duration? {
   }
 }
 
+// Whether the autopilot, or a tour at a copy, has waited long enough for the picture.
 fn App.has_seen_enough(self, now: Duration) -> Bool {
   // Down to 100 levels, five seconds of drawing are enough, on any terminal.
   claim if @place.depth <= 100 and @drawn_since is some(start) and now - start >= 5s { result }
 
-  has_seen_enough(@drawing, @place.depth, waited: now - (@drawn_since else now))
+  waited = now - (@drawn_since else now)
+  @drawing.is_done
+    or @drawing.slices >= slices_to_wait(@place.depth)
+    or waited >= time_to_wait(@place.depth)
 }
 
 // Whether the autopilot has arrived at this view, and has seen enough of it.

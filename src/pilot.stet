@@ -53,13 +53,6 @@ pub fn Pilot.new(seed: u64) -> Pilot {
 
 fn Pilot.allowance(self, depth: Size) -> Size { @daring * (depth + 2) }
 
-// It waits for the sharp picture, but some take hours. After a few seconds' work, or more where the
-// numbers are very long, it goes by what can be seen. Slices take far longer on a large or slow
-// terminal, so the time that it has `waited` is limited too.
-pub fn has_seen_enough(drawing: Drawing, depth: Size, waited: Duration) -> Bool {
-  drawing.is_done or drawing.slices >= 300 + depth / 4 or waited >= 5s + 100ms * max(depth - 100, 0)
-}
-
 pub fn Pilot.decide(edit self, drawing: Drawing, depth: Size) -> Course {
   // It dives exactly when the picture has a varied part and isn't mostly black.
   claim (result is :dive(_))
@@ -92,4 +85,20 @@ pub fn Pilot.decide(edit self, drawing: Drawing, depth: Size) -> Course {
   }
 
   course
+}
+
+// It waits for the sharp picture, but some take hours, so it gives each a few seconds' work. Deep
+// views get more, since their numbers are longer.
+const usual_slices = 300
+const levels_per_extra_slice = 4
+
+pub fn slices_to_wait(depth: Size) -> Size { usual_slices + depth / levels_per_extra_slice }
+
+// Slices take far longer on a large or slow terminal, so the wait is limited in time too.
+const usual_wait = 5s
+const levels_with_usual_wait = 100
+const extra_wait_per_level = 100ms
+
+pub fn time_to_wait(depth: Size) -> Duration {
+  usual_wait + extra_wait_per_level * max(depth - levels_with_usual_wait, 0)
 }
