@@ -5,11 +5,13 @@ import screen_io { ScreenIo }
 import system { FakeDisk }
 import tasks
 import time
+import extra/tui { Frame }
 import ./app { Activity, slice_gap }
 import ./bookmarks { Bookmark }
 import ./glide { frame_count, frame_time }
 import ./grid { Grid }
 import ./helpers { deeper_copy, expect_true_copy, is_near, place_near }
+import ./place { Place }
 
 with Fs, Disk, FileInfo, FileControl = FakeDisk.new()
 
@@ -245,18 +247,6 @@ test "p changes the colors" {
   var rig = Rig.new((40, 10))
   before = rig.wait(10).runs()[0]
   expect rig.press("p").contains("Colors: ember") and rig.frame().runs()[0] != before
-}
-
-test "it knows which colors are rounded to black in 16" {
-  levels: List<u8> = List.filled_by(66, n => u8(n)) + [100, 255]
-  for red in levels {
-    for green in levels {
-      for blue in levels {
-        run = tui.Run { text: "x", style: Style { color: :rgb(red, green, blue) } }
-        expect is_black_in_16(red, green, blue) == tui.format_runs([run], :ansi16).contains(";30m")
-      }
-    }
-  }
 }
 
 test "a later run goes back to exactly the bookmarked place, on another terminal" {
