@@ -3,6 +3,7 @@ import extra/term_ui as ui
 import extra/tui { Key, MouseEvent }
 import ./app { App }
 import ./bookmarking
+import ./escape
 import ./grid { samples_per_pixel }
 import ./movement { Move }
 import ./panels { Panel }
@@ -13,7 +14,7 @@ pub fn handle_keys(edit app: App, edit panel: Panel, bookmark_file: Path) {
   if is_either_pressed(:char('a'), :char(' ')) { toggle_autopilot(edit app) }
   if ui.is_pressed(:char('m')) { app.go_to_copy(ui.elapsed()) }
   if ui.is_pressed(:char('t')) { toggle_tour(edit app) }
-  if panels.is_escape_pressed() { app.stop() }
+  if escape.is_pressed() { app.stop() }
   if ui.is_pressed(:char('b')) { bookmarking.save_bookmark(edit app, bookmark_file) }
   if ui.is_pressed(:char('o')) { panel = bookmarking.open_bookmarks(edit app, bookmark_file) }
   if ui.is_pressed(:char('c')) { panel = panels.open_coordinates(app.place) }

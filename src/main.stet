@@ -10,6 +10,7 @@ import extra/term_ui as ui
 import ./app { App }
 import ./backlog
 import ./bookmarks
+import ./escape
 import ./panels { Panel }
 import ./view
 
@@ -30,9 +31,7 @@ const time_to_stop = 5s
 fn explore(edit app: App, bookmark_file: Path) -> ui.Ending {
   var panel = Panel.closed
   support = ScreenIo.palette()
-
-  // Keys that wait for the terminal arrive together, and Esc and a key would then look like Alt.
-  options = ui.Options { uses_alt: false }
+  options = escape.options_without_alt()
   with ScreenIo = backlog.Watcher {} {
     // `ui.run` would copy the whole drawing for each event.
     ui.run_without_undo(options, (edit provider) => with ui.View = edit provider {

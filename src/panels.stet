@@ -4,6 +4,7 @@ import extra/term_ui as ui
 import extra/tui { Style }
 import ./app { App }
 import ./bookmarks { Bookmark }
+import ./escape
 import ./place { Place }
 import ./status
 
@@ -33,12 +34,7 @@ pub fn show(edit panel: Panel, edit app: App) {
   if not stays_open { panel = :closed }
 }
 
-// Esc and then [ or O could begin an arrow, so term_ui reports those two as Alt whatever it's told.
-pub fn is_escape_pressed() -> Bool {
-  ui.is_pressed(:escape) | ui.is_pressed(:char('['), :alt) | ui.is_pressed(:char('O'), :alt)
-}
-
-fn is_dismissed() -> Bool { is_escape_pressed() | ui.is_pressed(:char('q')) }
+fn is_dismissed() -> Bool { escape.is_pressed() | ui.is_pressed(:char('q')) }
 
 const key_descriptions = [
   ("arrows, h j k l", "move"),
