@@ -1,5 +1,4 @@
-// Keeps track of the input that the view has yet to see, and of whether the terminal has yet to
-// take a frame.
+// Keeps track of the keys that the view has yet to see.
 //
 // term_ui runs the view several times for each event in a read, and shows only the very last pass,
 // without saying which that is. On a large terminal, painting them all takes longer than a held key
@@ -21,10 +20,9 @@ type Tally {
   keys: Int = 0,
   parser: InputParser = InputParser.new(longest_sequence),
   last_read: MonotonicTime? = none,
-  is_sending: Bool = false,
 }
 
-shared port Backlog = Tally { add, remove_key, clear, has_keys, set_sending, has_output }
+shared port Backlog = Tally { add, remove_key, clear, has_keys }
 
 default Backlog = Tally {}
 
@@ -70,14 +68,12 @@ fn Tally.is_between_events(self) -> Bool {
 fn Tally.remove_key(edit self) { @keys -= 1 }
 fn Tally.clear(edit self) { @keys = 0 }
 fn Tally.has_keys(self) -> Bool { @keys > 0 }
-fn Tally.set_sending(edit self, is_sending: Bool) { @is_sending = is_sending }
-fn Tally.has_output(self) -> Bool { @is_sending }
 
-// Goes between term_ui and the terminal, and tells the backlog what passes.
-pub data Watcher {}
+// Goes between term_ui and the terminal, and tells the backlog what's read.
+pub data KeyCounter {}
 
-pub Watcher is ScreenIo {
-  forward size, palette, is_full_screen, hold, release, write, wait_for_resize, suspend
+pub KeyCounter is ScreenIo {
+  forward size, palette, is_full_screen, hold, release, write, draw, wait_for_resize, suspend
 
   fn read(self, max_bytes: Size) -> ScreenIo.read {
     // term_ui is done with one read before it asks for the next, so what's left was miscounted.
@@ -85,16 +81,7 @@ pub Watcher is ScreenIo {
     answer = ScreenIo.read(max_bytes - 1)  // This leaves room for the added key.
     if answer is :bytes(input) { :bytes(Backlog.add(input, Clock.monotonic())) } else { answer }
   }
-
-  fn draw(self, text: Str) -> ScreenIo.draw {
-    Backlog.set_sending(true)
-    answer = ScreenIo.draw(text)
-    Backlog.set_sending(false)
-    answer
-  }
 }
-
-pub fn is_terminal_behind() -> Bool { Backlog.has_output() }
 
 // Returns whether this pass of the view is the one that will be shown. It takes each key off the
 // backlog, so call it before any handler.

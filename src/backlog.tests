@@ -1,6 +1,7 @@
 import sim
 import ./app { App }
 import ./bookmarks { Bookmark }
+import ./event_loop
 import ./panels { Panel }
 import ./place { Place }
 import ./remote { FarEnd, Link, Remote }
@@ -31,8 +32,8 @@ fn paint_under(take panel: Panel, typed: List<(Duration, Text)>) -> (Int, List<T
   run_as_written()
   sim.set_max_delay(0ms)
   var app = App.new(), paints = 0
-  with FarEnd = Remote { typed }.connect(end: 1m), ScreenIo = Link {}, ScreenIo = Watcher {} {
-    _ = ui.run_without_undo(ui.Options { uses_alt: false }, (edit provider) => {
+  with FarEnd = Remote { typed }.connect(end: 1m), ScreenIo = Link {} {
+    _ = event_loop.run((edit provider) => {
       with ui.View = edit provider {
         if is_last_pass() {
           paints += 1

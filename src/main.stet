@@ -8,9 +8,8 @@ import system
 import terminal
 import extra/term_ui as ui
 import ./app { App }
-import ./backlog
 import ./bookmarks
-import ./escape
+import ./event_loop
 import ./panels { Panel }
 import ./view
 
@@ -31,13 +30,9 @@ const time_to_stop = 5s
 fn explore(edit app: App, bookmark_file: Path) -> ui.Ending {
   var panel = Panel.closed
   support = ScreenIo.palette()
-  options = escape.options_without_alt()
-  with ScreenIo = backlog.Watcher {} {
-    // `ui.run` would copy the whole drawing for each event.
-    ui.run_without_undo(options, (edit provider) => with ui.View = edit provider {
-      view.show(edit app, edit panel, bookmark_file, support)
-    })
-  }
+  event_loop.run((edit provider) => with ui.View = edit provider {
+    view.show(edit app, edit panel, bookmark_file, support)
+  })
 }
 
 // Takes over the terminal for as long as the view runs, and then puts it back.

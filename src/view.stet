@@ -7,14 +7,12 @@ import ./backlog
 import ./controls
 import ./drawing { Drawing }
 import ./grid { Cells }
+import ./pacing
 import ./painting { paint }
 import ./panels { Panel }
 import ./status
 
 const notice_style = Style { color: :yellow, bold: true }
-
-// Each check on a slow terminal paints the picture again, so they mustn't come often.
-const terminal_check_gap = 500ms
 
 const key_hints = "arrows move  +/- zoom  a pilot  m copy  t tour  b save  o open  ? help  q quit"
 
@@ -38,7 +36,7 @@ pub fn show(edit app: App, edit panel: Panel, bookmark_file: Path, support: Colo
     }
   })
 
-  if is_shown and not backlog.is_terminal_behind() { app.notices.keep_time(ui.elapsed()) }
+  if is_shown { pacing.time_notices(edit app) }
   status_lines(app)
   panels.show(edit panel, edit app)
 
@@ -47,28 +45,7 @@ pub fn show(edit app: App, edit panel: Panel, bookmark_file: Path, support: Colo
     ui.overlay(:bottom_left, () => last_line(app))
   }
 
-  work_when_due(edit app)
-  wake_for_notice(app)
-}
-
-// No key is read until the terminal has taken the last frame, and work would hold up sending it.
-fn work_when_due(edit app: App) {
-  gap = app.next_work() else return
-  if backlog.is_terminal_behind() {
-    _ = ui.every("terminal", terminal_check_gap)
-  } else if ui.every("work", gap) {
-    app.work(ui.elapsed())
-  }
-}
-
-fn wake_for_notice(app: App) {
-  gap = app.notices.next_change(ui.elapsed()) else return
-  if backlog.is_terminal_behind() {
-    _ = ui.every("notice", terminal_check_gap)
-  } else {
-    // A timer only goes off once under each name.
-    _ = ui.after("notice {ui.elapsed().micros()}", gap)
-  }
+  pacing.run_timers(edit app)
 }
 
 fn status_lines(app: App) {

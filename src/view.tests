@@ -8,6 +8,7 @@ import time
 import extra/tui { Frame }
 import ./app { Activity, slice_gap }
 import ./bookmarks { Bookmark }
+import ./event_loop
 import ./glide { frame_count, frame_time }
 import ./grid { Grid }
 import ./helpers { deeper_copy, expect_true_copy, is_near, place_near }
@@ -844,9 +845,9 @@ test "the drawing waits for a slow terminal, and carries on after each frame" {
   run_as_written()
   var app = App.new(), panel = Panel.closed
   delay = each(600ms, 2s, 10s)
-  with ScreenIo = SlowTerminal { delay }, ScreenIo = backlog.Watcher {} {
+  with ScreenIo = SlowTerminal { delay } {
     _ = tasks.within(delay * 3 + delay / 2, () => {
-      ui.run_without_undo((edit provider) => with ui.View = edit provider {
+      event_loop.run((edit provider) => with ui.View = edit provider {
         show(edit app, edit panel, file, :true_color)
       })
     })
