@@ -83,9 +83,12 @@ pub KeyCounter is ScreenIo {
   }
 }
 
-// Returns whether this pass of the view is the one that will be shown. It takes each key off the
-// backlog, so call it before any handler.
-pub fn is_last_pass() -> Bool {
+// What will become of one pass of the view.
+pub type Pass = shown | discarded
+
+// Counts off this pass's key, if it has one, and so tells whether it's the last. Call it once in
+// each pass, before any handler.
+pub fn begin_pass() -> Pass {
   var has_event = false
   ui.intercept_keys(event => {
     if event is :key(_, _) { Backlog.remove_key() }
@@ -93,9 +96,11 @@ pub fn is_last_pass() -> Bool {
     false
   })
 
-  if not (has_event or Backlog.has_keys()) { return true }
+  if not (has_event or Backlog.has_keys()) { return :shown }
 
-  // If it's shown after all, another follows at once.
-  _ = ui.every("after a miscount", 1ms)
-  false
+  recover_if_miscounted()
+  :discarded
 }
+
+// If a pass is shown after all, without its picture, another follows at once.
+fn recover_if_miscounted() { _ = ui.every("after a miscount", 1ms) }

@@ -35,7 +35,7 @@ fn paint_under(take panel: Panel, typed: List<(Duration, Text)>) -> (Int, List<T
   with FarEnd = Remote { typed }.connect(end: 1m), ScreenIo = Link {} {
     _ = event_loop.run((edit provider) => {
       with ui.View = edit provider {
-        if is_last_pass() {
+        if begin_pass() is :shown {
           paints += 1
           ui.label("picture")
         }

@@ -9,8 +9,6 @@ import terminal
 import extra/term_ui as ui
 import ./app { App }
 import ./bookmarks
-import ./event_loop
-import ./panels { Panel }
 import ./view
 
 // Nothing else can overwrite or remove the bookmarks.
@@ -26,20 +24,11 @@ Options is cli.Cli { file as "FILE" }
 // How long the program has to finish after a signal such as SIGTERM.
 const time_to_stop = 5s
 
-// Runs the view until it ends.
-fn explore(edit app: App, bookmark_file: Path) -> ui.Ending {
-  var panel = Panel.closed
-  support = ScreenIo.palette()
-  event_loop.run((edit provider) => with ui.View = edit provider {
-    view.show(edit app, edit panel, bookmark_file, support)
-  })
-}
-
 // Takes over the terminal for as long as the view runs, and then puts it back.
 fn run_on_screen(bookmark_file: Path) -> ui.Ending {
   var app = App.new()
   (ending, received) = terminal.full_screen(time_to_stop, screen => with ScreenIo = screen.io() {
-    explore(edit app, bookmark_file)
+    view.explore(edit app, bookmark_file)
   })
 
   // The screen is gone, and the viewer may not have seen this there.

@@ -234,7 +234,7 @@ fn visit(far: Remote, end: Duration, file: Path = "dive-bookmarks.json") -> Visi
   sim.set_max_delay(0ms)  // A real read of keys that are waiting takes no time.
   var app = App.new()
   with FarEnd = far.connect(end), ScreenIo = Link {}, Random = SameLot {} {
-    has_quit = explore(edit app, file) is :quit
+    has_quit = view.explore(edit app, file) is :quit
     Visit { app, has_quit, frames: FarEnd.frames() }
   }
 }

@@ -1,14 +1,12 @@
 import file_details
 import io
 import json
-import screen_io { ScreenIo }
 import system { FakeDisk }
 import tasks
 import time
 import extra/tui { Frame }
 import ./app { Activity, slice_gap }
 import ./bookmarks { Bookmark }
-import ./event_loop
 import ./glide { frame_count, frame_time }
 import ./grid { Grid }
 import ./helpers { deeper_copy, expect_true_copy, is_near, place_near }
