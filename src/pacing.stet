@@ -39,8 +39,8 @@ pub fn time_notices(edit app: App) {
 pub fn run_timers(edit app: App) {
   // No key is read until the terminal has taken the last frame, and work would hold up sending it.
   if Output.is_behind() {
-    has_more_to_do = app.next_work() is not none or app.notices.showing is not none
-    if has_more_to_do { _ = ui.every("terminal", terminal_check_gap) }
+    if app.next_work() is not none { _ = ui.every("held work", terminal_check_gap) }
+    if app.notices.showing is not none { _ = ui.every("held notice", terminal_check_gap) }
     return
   }
 
