@@ -1,7 +1,7 @@
 import big { Integer }
-import ./fixed { Fixed }
 import ./helpers { as_integer, deep_copy, deeper_copy, finished, place_near }
 import ./place { Offset }
+import ./point { Point }
 
 type Small = Int where 1 <= it <= 12
 
@@ -26,7 +26,7 @@ test "every sample ends up as the textbook loop has it" (
   drawing = finished(place, grid)
   for y in 0..grid.height {
     for x in 0..grid.width {
-      (re, im) = place.point(grid.offset(x, y))
+      Point { re, im } = place.point(grid.offset(x, y))
       sample = drawing.picture.at(x, y)
       if plain_escape_time(re.to_float(), im.to_float(), drawing.limit) is some(iterations) {
         expect sample is :escaped(count) and count.is_near(F64(iterations) - 2.5, 0.6)
@@ -87,7 +87,7 @@ test "a view that's all inside is finished at the first limit" {
 const patient_limit = 1 << 18
 
 // Returns how many samples are black, although they escape.
-fn wrongly_black(place: Place, grid: Grid, escapes: fn((Fixed, Fixed)) -> Bool) -> Size {
+fn wrongly_black(place: Place, grid: Grid, escapes: fn(Point) -> Bool) -> Size {
   picture = finished(place, grid).picture
   var wrong = 0
   for y in 0..grid.height {
@@ -114,16 +114,16 @@ test "less than a hundredth of a view is left black that should be colored" {
   )
   grid = Grid.new(14, 4)
   wrong = wrongly_black(place_near(re, im, depth), grid, c => {
-    plain_escape_time(c.0.to_float(), c.1.to_float(), patient_limit) is not none
+    plain_escape_time(c.re.to_float(), c.im.to_float(), patient_limit) is not none
   })
 
   expect wrong * 100 < grid.size()
 }
 
 // The textbook loop again, in the library's big integers.
-fn exact_escape_time(c: (Fixed, Fixed), limit: Size) -> Size? {
-  bits = 52 * c.0.words()
-  (c_re, c_im) = (as_integer(c.0), as_integer(c.1))
+fn exact_escape_time(c: Point, limit: Size) -> Size? {
+  bits = 52 * c.re.words()
+  (c_re, c_im) = (as_integer(c.re), as_integer(c.im))
   escape = Integer.from_int(65_536).shl(2 * bits)
   var re = c_re, im = c_im
   for iterations in 1..=limit {

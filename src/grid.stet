@@ -63,6 +63,6 @@ pub proof fn floats_stay_apart(center: F64, steps: Int, spacing: FloatSpacing) {
 pub proof fn points_stay_apart(place: Place, grid: Grid, x: Int, y: Int) {
   require 0 <= x < grid.width, 0 <= y < grid.height
 
-  claim units(place.point(grid.offset(x, y)).0) < units(place.point(grid.offset(x + 1, y)).0)
-  claim units(place.point(grid.offset(x, y)).1) > units(place.point(grid.offset(x, y + 1)).1)
+  claim units(place.point(grid.offset(x, y)).re) < units(place.point(grid.offset(x + 1, y)).re)
+  claim units(place.point(grid.offset(x, y)).im) > units(place.point(grid.offset(x, y + 1)).im)
 }

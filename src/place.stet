@@ -1,6 +1,7 @@
 // Where the viewer is: an exact center and a depth, whatever the terminal's size.
 import json { Json }
 import ./fixed { Fixed, is_equal, unit_of, units, units_are_unique, weight, word_bits }
+import ./point { Point }
 
 // Distances within a view are whole numbers of ticks, and this many bits of them make up
 // `1 / 2^depth`.
@@ -35,7 +36,8 @@ pub fn Place.home() -> Place {
 }
 
 // Returns none if that's too far from the set, or hasn't just the words that the depth needs.
-pub fn Place.at(re: Fixed, im: Fixed, depth: Size) -> Place? {
+pub fn Place.at(center: Point, depth: Size) -> Place? {
+  Point { re, im } = center
   if re.words() != words_for(depth) or im.words() != re.words() { return none }
   if is_in_reach(re) and is_in_reach(im) { Place { re, im, depth } } else { none }
 }
@@ -57,25 +59,32 @@ pub fn Place.words_needed(self) -> Size {
   words_for(@depth)
 }
 
-// Returns the exact coordinates of the point at this offset from the center.
-pub fn Place.point(self, offset: Offset) -> (Fixed, Fixed) {
-  claim units(result.0) == units(@re) + offset.re * unit_of(@tick_shift(), @re.words())
-  claim units(result.1) == units(@im) + offset.im * unit_of(@tick_shift(), @im.words())
+pub fn Place.center(self, words: Size) -> Point {
+  Point { re: @re.with_words(words), im: @im.with_words(words) }
+}
 
-  (
-    @re.plus(Fixed.of_ratio(offset.re, @tick_shift(), @re.words())),
-    @im.plus(Fixed.of_ratio(offset.im, @tick_shift(), @im.words())),
-  )
+// Returns the exact point at this offset from the center.
+pub fn Place.point(self, offset: Offset) -> Point {
+  claim units(result.re) == units(@re) + offset.re * unit_of(@tick_shift(), @re.words())
+  claim units(result.im) == units(@im) + offset.im * unit_of(@tick_shift(), @im.words())
+
+  Point {
+    re: @re.plus(Fixed.of_ratio(offset.re, @tick_shift(), @re.words())),
+    im: @im.plus(Fixed.of_ratio(offset.im, @tick_shift(), @im.words())),
+  }
 }
 
 // Returns none if that would leave the set too far behind.
 pub fn Place.moved(self, offset: Offset) -> Place? {
-  claim if result is some(to) { (to.re, to.im) == @point(offset) and to.depth == @depth }
+  claim if result is some(to) {
+    Point { re: to.re, im: to.im } == @point(offset) and to.depth == @depth
+  }
+
   claim if offset.re == 0 and offset.im == 0 { result == self }
   claim (result is not none)
-    == (-3 <= @point(offset).0.whole < 3 and -3 <= @point(offset).1.whole < 3)
+    == (-3 <= @point(offset).re.whole < 3 and -3 <= @point(offset).im.whole < 3)
 
-  (re, im) = @point(offset)
+  Point { re, im } = @point(offset)
   proof if offset.re == 0 and offset.im == 0 {
     units_are_unique(re, @re)
     units_are_unique(im, @im)

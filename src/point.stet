@@ -1,4 +1,4 @@
-// Complex numbers in long fixed point, for finding a heart to as many digits as its copy needs.
+// Complex numbers in long fixed point, with as many digits as a deep view or a small copy needs.
 import ./fixed { Fixed, word_bits }
 import ./scaled { Scaled }
 

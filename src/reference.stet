@@ -4,20 +4,22 @@ import ./fixed { Fixed, spare_words, unit_of, units, weight, word_bits }
 import ./jumps { Jumps }
 import ./orbit { Fuel, escape_norm }
 import ./place { Place }
+import ./point { Point }
 import ./scaled { Scaled }
 
 // `points[n]` is z after n iterations, rounded, and `z` is the last of them in full.
 pub type Reference {
   pub readonly points: List<Scaled>,
   pub readonly jumps: Jumps = Jumps.new(),
-  c: (Fixed, Fixed),
-  z: (Fixed, Fixed),
+  c: Point,
+  z: Point,
   has_escaped: Bool = false,
 }
 
 // Whether this is the orbit of that place's center.
 pub spec fn Reference.is_of(self, place: Place) -> Bool {
-  stands_for(@c.0, place.re, place.tick_shift()) and stands_for(@c.1, place.im, place.tick_shift())
+  stands_for(@c.re, place.re, place.tick_shift())
+    and stands_for(@c.im, place.im, place.tick_shift())
 }
 
 // A coordinate that's cut short still has 40 bits below a tick, and every one of them is right.
@@ -32,8 +34,8 @@ pub fn Reference.new(place: Place) -> Reference {
   claim result.is_of(place)
 
   proof spare_words(place.tick_shift(), place.words_needed(), place.re.words())
-  c = (place.re.with_words(place.words_needed()), place.im.with_words(place.words_needed()))
-  Reference { points: [Scaled(0.0, 0.0), Scaled.of_fixed(c.0, c.1)], c, z: c }
+  c = place.center(place.words_needed())
+  Reference { points: [Scaled(0.0, 0.0), c.to_scaled()], c, z: c }
 }
 
 // Returns whether samples can follow it for this many iterations.
@@ -47,10 +49,9 @@ pub fn Reference.extend(edit self, limit: Size, allowance: Fuel) {
   claim @c == old @c
 
   // Long numbers get fewer steps. Only the last one may go over the allowance.
-  claim (Reference.step.calls.size - 1) * (60 + @c.0.words() * @c.0.words() / 3)
-    <= max(allowance, 0)
+  claim (Reference.step.calls.size - 1) * (60 + @c.words() * @c.words() / 3) <= max(allowance, 0)
 
-  for taken in 0..allowance.ceil_div(step_fuel(@c.0.words())) {
+  for taken in 0..allowance.ceil_div(step_fuel(@c.words())) {
     invariant Reference.step.calls.size == taken
 
     if @is_ready(limit) { return }
@@ -59,9 +60,8 @@ pub fn Reference.extend(edit self, limit: Size, allowance: Fuel) {
 }
 
 fn Reference.step(edit self) {
-  (re, im) = @z
-  @z = (re.plus(im).times(re.minus(im)).plus(@c.0), re.plus(re).times(im).plus(@c.1))
-  point = Scaled.of_fixed(@z.0, @z.1)
+  @z = @z.squared().plus(@c)
+  point = @z.to_scaled()
   @points.push(point)
   @jumps.follow(@points)
 

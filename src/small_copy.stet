@@ -20,7 +20,7 @@ pub type SmallCopy { pub readonly place: Place, pub readonly period: Period }
 // How far its heart is from the center of a place.
 pub fn SmallCopy.offset_from(self, place: Place) -> Scaled {
   words = max(@place.re.words(), place.re.words())
-  center(@place, words).minus(center(place, words)).to_scaled()
+  @place.center(words).minus(place.center(words)).to_scaled()
 }
 
 // Returns the sample that's nearest to its heart, counted right and down from the center. It's none
@@ -31,10 +31,6 @@ pub fn SmallCopy.seen_from(self, place: Place, grid: Grid) -> (Int, Int)? {
 
   (re, im) = ticks.to_floats()
   (try (re / F64(grid.pitch)).round().to_int(), try (-im / F64(grid.pitch)).round().to_int())
-}
-
-fn center(place: Place, words: Size) -> Point {
-  Point { re: place.re, im: place.im }.with_words(words)
 }
 
 // `lost` also covers arriving at a bud, or at the heart of a shorter period.
@@ -50,7 +46,7 @@ pub type Homing { period: Period, current: Try, last: Try? = none }
 // The guess is `offset` from the center of this place.
 pub fn Homing.new(place: Place, offset: Scaled, period: Period) -> Homing {
   words = place.words_needed() + 1
-  Homing { period, current: Try(center(place, words).plus(Point.of_scaled(offset, words))) }
+  Homing { period, current: Try(place.center(words).plus(Point.of_scaled(offset, words))) }
 }
 
 // The slopes cost about this much in each iteration, and a correction as much as so many
@@ -124,5 +120,5 @@ fn Try.as_copy(self, z: Scaled, miss: Scaled, level: Size, period: Period) -> Sm
   // What's left of the miss could tip the rounding, and a bookmark of this copy has to be the same
   // view wherever the search began.
   heart = @c.minus(Point.of_scaled(miss, @c.words())).rounded(words_for(level))
-  SmallCopy { place: try Place.at(heart.re, heart.im, level), period }
+  SmallCopy { place: try Place.at(heart, level), period }
 }
