@@ -46,8 +46,7 @@ pub fn DeepOrbit.run(edit self, reference: Reference, limit: Size, edit fuel: Fu
     invariant 12 * deep_rounds() <= old fuel - fuel
 
     z = @z(reference)
-    (re, im) = z.to_floats()
-    norm = re * re + im * im
+    norm = z.norm()
     if norm > escape_norm { return escaped_after(@iterations, norm) }
     if @stretch.exponent < caught_exponent { return :inside }
     if @iterations >= limit { return :undecided }

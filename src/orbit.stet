@@ -1,8 +1,11 @@
 // Following one point's orbit, z → z² + c, in ordinary floats. An orbit can stop after any step and
 // carry on later.
+import ./scaled { Scaled }
 
 // An orbit has escaped once |z|² passes this. A large radius makes the colors blend smoothly.
 pub const escape_norm = 65_536.0
+
+pub fn has_escaped(z: Scaled) -> Bool { z.norm() > escape_norm }
 
 // An orbit that shrinks its neighborhood to 2 to this power has been caught by a cycle, so its
 // point is in the set. One that escapes shrinks it to about 1 / iterations² at the least.

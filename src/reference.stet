@@ -2,7 +2,7 @@
 // its small difference from this orbit (deep_orbit.stet).
 import ./fixed { Fixed, spare_words, unit_of, units, weight, word_bits }
 import ./jumps { Jumps }
-import ./orbit { Fuel, escape_norm }
+import ./orbit { Fuel, has_escaped }
 import ./place { Place }
 import ./point { Point }
 import ./scaled { Scaled }
@@ -64,7 +64,5 @@ fn Reference.step(edit self) {
   point = @z.to_scaled()
   @points.push(point)
   @jumps.follow(@points)
-
-  (x, y) = point.to_floats()
-  @has_escaped = x * x + y * y > escape_norm
+  @has_escaped = has_escaped(point)
 }

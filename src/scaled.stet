@@ -103,6 +103,12 @@ pub fn Scaled.doubled(self) -> Scaled { Scaled(@re, @im, @exponent + 1) }
 // It's infinite if it's too large for an F64.
 pub fn Scaled.size(self) -> F64 { @re.hypot(@im).ldexp(@exponent) }
 
+// The square of its size.
+pub inline fn Scaled.norm(self) -> F64 {
+  (re, im) = @to_floats()
+  re * re + im * im
+}
+
 // The logarithm of its size to base 2, rounded down.
 pub fn Scaled.floor_log2(self) -> Int {
   if @re * @re + @im * @im < 1.0 { @exponent - 1 } else { @exponent }

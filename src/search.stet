@@ -5,7 +5,7 @@
 // such guess is homed in on before the scouts go further.
 import ./deep_orbit { DeepOrbit }
 import ./grid { Grid }
-import ./orbit { Fuel, caught_exponent, escape_norm }
+import ./orbit { Fuel, caught_exponent, has_escaped }
 import ./place { Place }
 import ./reference { Reference, step_fuel }
 import ./scaled { Count, Scaled }
@@ -136,8 +136,7 @@ fn Search.send_scouts_on(edit self, edit fuel: Fuel) {
   for edit scout in @scouts {
     scout.slopes.step(scout.orbit.step(@reference))
     z = scout.orbit.z(@reference)
-    (re, im) = z.to_floats()
-    scout.is_gone = re * re + im * im > escape_norm or scout.slopes.by_z.exponent < caught_exponent
+    scout.is_gone = has_escaped(z) or scout.slopes.by_z.exponent < caught_exponent
     if scout.slopes.near_miss(z, @reach) is some((miss, bend)) {
       doubt = 2.0 * bend * in_ticks(miss, @place)
       @guesses.push(Guess { offset: scout.orbit.offset.minus(miss), doubt })

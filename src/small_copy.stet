@@ -4,7 +4,7 @@
 // that ended from 0. The numbers grow as long as the copy turns out to need.
 import ./fixed { word_bits }
 import ./grid { Grid }
-import ./orbit { Fuel, escape_norm }
+import ./orbit { Fuel, has_escaped }
 import ./place { Place, words_for }
 import ./point { Point }
 import ./reference { step_fuel }
@@ -61,10 +61,9 @@ pub fn Homing.step(edit self, edit fuel: Fuel) -> Progress {
   claim if result is :found(found) { found.period == @period }
 
   z = @current.z.to_scaled()
-  (re, im) = z.to_floats()
   cost = step_fuel(@current.c.words()) + slopes_fuel
   fuel -= cost
-  if re * re + im * im > escape_norm { return :lost }
+  if has_escaped(z) { return :lost }
   if @current.iterations >= @period {
     fuel -= correction_steps * cost
     return @finish_try(z)
