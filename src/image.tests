@@ -16,8 +16,8 @@ test "the set is black, and what's outside it isn't" {
 
 test "a deep view gets as wide a range of colors as a shallow one" {
   image = developed(each(Place.home(), deep_copy(70)), :ocean)
-  expect image.pixels.any(pixel => 0.0 < pixel.color.green < 30.0)
-  expect image.pixels.any(pixel => pixel.color.green > 200.0)
+  expect image.pixels.any(pixel => 0.0 < pixel.look.color.green < 30.0)
+  expect image.pixels.any(pixel => pixel.look.color.green > 200.0)
 }
 
 test "a pan shifts the old pixels, and leaves the new edge blank" {
@@ -27,6 +27,19 @@ test "a pan shifts the old pixels, and leaves the new edge blank" {
   expect after.at(37, 10) == black and after.at(10, 1) == black
 }
 
+fn Pixel.agrees_with_its_counts(self) -> Bool { @look.has_black == @counts.has(no_escape) }
+
+test "a look and its counts disagree about black only between a move and the next coloring" {
+  before = developed(Place.home(), :ocean)
+  expect before.pixels.all(pixel => pixel.agrees_with_its_counts())
+
+  var moved = before.after([Move { right: 3, levels: each(1, -1) }])
+  expect not moved.pixels.all(pixel => pixel.agrees_with_its_counts())
+
+  moved.recolor(before.coloring else panic("it has colors"))
+  expect moved.pixels.all(pixel => pixel.agrees_with_its_counts())
+}
+
 test "after a move, the set is already about where it will be drawn" {
   start = Place.home().at_depth(1)
   move = each(Move { right: 10, down: -8, levels: 1 }, Move { right: 4, down: 2 })
@@ -34,12 +47,14 @@ test "after a move, the set is already about where it will be drawn" {
   actual = developed(move.destination(start, Grid.new(40, 12)) else panic("it's in reach"), :ocean)
   var misses = 0
   for n, pixel in guess.pixels {
-    if pixel.blur < first_stride and pixel.color == black and actual.pixels[n].color != black {
+    if pixel.look.blur < first_stride
+        and pixel.look.color == black
+        and actual.pixels[n].look.color != black {
       misses += 1
     }
   }
 
-  expect guess.pixels.count(pixel => pixel.color == black) > 100 and misses < 10
+  expect guess.pixels.count(pixel => pixel.look.color == black) > 100 and misses < 10
 }
 
 test "several moves give the image that one move to the same place would" {
@@ -61,7 +76,7 @@ test "after zooming far in or out, any new pixel replaces what's left" {
   moves = [Move { levels }, Move { right }, Move { right: -right }]
   expect developed(Place.home(), :ocean)
     .after(moves).pixels
-    .all(pixel => pixel.blur == first_stride)
+    .all(pixel => pixel.look.blur == first_stride)
 }
 
 test "sharp pixels outlast the coarse passes, but nothing old is left at the end" {
@@ -82,7 +97,7 @@ test "sharp pixels outlast the coarse passes, but nothing old is left at the end
 
 fn looks_the_same(one: Image, other: Image) -> Bool {
   every n, pixel in one.pixels {
-    (pixel.color.green - other.pixels[n].color.green).abs() < 0.01
+    (pixel.look.color.green - other.pixels[n].look.color.green).abs() < 0.01
   }
 }
 
