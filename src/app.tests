@@ -1,5 +1,5 @@
 import tasks
-import ./helpers { black_percent, expect_true_copy, finished, place_near }
+import ./helpers { black_percent, developed, expect_true_copy, finished, place_near }
 import ./survey { survey }
 
 fn on_autopilot_at(place: Place, seed: u64 = 1, size: (Cells, Cells) = (24, 8)) -> App {
@@ -307,8 +307,6 @@ test "whatever came before, the screen ends up as a new drawing of the place" (a
   app.stop()
   while app.next_work() is not none { app.work(next_second()) }
 
-  picture = finished(app.place, grid).picture
-  var image = Image.blank(grid)
-  image.develop(picture, app.palette)
-  expect app.drawing.picture == picture and app.shown() == image
+  drawing = finished(app.place, grid)
+  expect app.drawing.picture == drawing.picture and app.shown() == developed(drawing, app.palette)
 }

@@ -1,11 +1,6 @@
 // The arithmetic is compared with the library's big integers.
 import big { Integer }
-
-fn exact_units(number: Fixed) -> Integer {
-  var units = Integer.from_int(number.whole)
-  for word in number.fraction { units = units.shl(52).add_int(word) }
-  units
-}
+import ./helpers { as_integer }
 
 fn pair(wholes: (i16, i16), words: [(Word, Word)]) -> (Fixed, Fixed) {
   (
@@ -20,25 +15,25 @@ test "sums, differences and multiples are exact" (
   n: i32,
 ) {
   (a, b) = pair(wholes, words)
-  expect exact_units(a.plus(b)) == exact_units(a).add(exact_units(b))
-  expect exact_units(a.minus(b)) == exact_units(a).sub(exact_units(b))
-  expect exact_units(a.times_int(n)) == exact_units(a).mul_int(n)
+  expect as_integer(a.plus(b)) == as_integer(a).add(as_integer(b))
+  expect as_integer(a.minus(b)) == as_integer(a).sub(as_integer(b))
+  expect as_integer(a.times_int(n)) == as_integer(a).mul_int(n)
 }
 
 test "a product is low by a few units at most" (wholes: (i16, i16), words: [(Word, Word)]) {
   (a, b) = pair(wholes, words)
-  exact = exact_units(a).mul(exact_units(b)).shr(52 * words.size)
-  expect exact.sub(exact_units(a.times(b))).to_int() is some(error) and 0 <= error <= words.size + 1
+  exact = as_integer(a).mul(as_integer(b)).shr(52 * words.size)
+  expect exact.sub(as_integer(a.times(b))).to_int() is some(error) and 0 <= error <= words.size + 1
 }
 
 test "a ratio is exact" (count: Int, shift: u8) {
-  expect exact_units(Fixed.of_ratio(count, shift, 5))
+  expect as_integer(Fixed.of_ratio(count, shift, 5))
     == Integer.from_int(count).shl(260 - Int(shift))
 }
 
 test "shifting up is exact" (count: i32, shift: u8, extra: u8) {
   number = Fixed.of_ratio(count, Int(shift) + extra, 10)
-  expect exact_units(number.shifted_up(shift)) == exact_units(number).shl(shift)
+  expect as_integer(number.shifted_up(shift)) == as_integer(number).shl(shift)
 }
 
 test "a carry runs through every word" {
@@ -49,7 +44,7 @@ test "a carry runs through every word" {
 test "more words keep the value" (whole: i16, fraction: List<Word>, extra: u8) {
   number = Fixed { whole, fraction }
   longer = number.with_words(number.words() + extra)
-  expect exact_units(longer) == exact_units(number).shl(52 * Int(extra))
+  expect as_integer(longer) == as_integer(number).shl(52 * Int(extra))
   expect longer.with_words(number.words()) == number
 }
 
@@ -64,7 +59,7 @@ test "values are compared exactly, whatever their lengths" (
   a = Fixed { whole: -wholes.0, fraction: bits.0.map(bit => Word(bit)) }
   b = Fixed { whole: -wholes.1, fraction: bits.1.map(bit => Word(bit)) }
   expect a.has_same_value(b)
-    == (exact_units(a).shl(52 * b.words()) == exact_units(b).shl(52 * a.words()))
+    == (as_integer(a).shl(52 * b.words()) == as_integer(b).shl(52 * a.words()))
 }
 
 test "a tiny number of either sign keeps its digits as a float" (count: i32, shift: u16) {

@@ -1,17 +1,11 @@
 import ./drawing { Drawing }
 import ./grid { Grid }
-import ./helpers { finished, place_near }
+import ./helpers { developed, finished, place_near }
 import ./orbit { FloatOrbit }
 import ./palette { Color, Palette }
 import ./place { Place }
 
 const screen = Grid.new(80, 22)
-
-fn developed(place: Place, palette: Palette) -> Image {
-  var image = Image.blank(screen)
-  image.develop(finished(place, screen).picture, palette)
-  image
-}
 
 // Works out the escape time at this many samples from a place's center.
 fn escape_time(place: Place, right: F64, down: F64) -> F64? {
@@ -52,7 +46,7 @@ test "an escape time has one color in a frame, inside the smaller view and out" 
     (place_near("-0.5", "0.7", 2), Move { right: -40, down: -10, levels: 1 }),
     (place_near("-0.1", "0.95", 4), Move { levels: -1 }),
   )
-  from = developed(start, :ocean)
+  from = developed(finished(start, screen))
   end = move.destination(start, screen) else panic("it's in reach")
 
   // The new view may have new colors, and may be a pass short of replacing the old one's pixels.
@@ -74,21 +68,22 @@ test "an escape time has one color in a frame, inside the smaller view and out" 
 }
 
 test "a view that has nothing drawn yet doesn't show as a black box" {
-  from = developed(place_near("0.6", "0.6", 8), :ocean)
+  from = developed(finished(place_near("0.6", "0.6", 8), screen))
   var glide = Glide.new(from, Move { levels: 1 }, 0s)
   glide.update(Image.blank(screen), frame_time * 25)
   expect difference(glide.shown.at(40, 22), from.at(40, 22)) < 1.0
 }
 
 test "a move beyond the edge of the view leaves no black corners" {
-  from = developed(place_near("0.6", "0.6", 8), :ocean)
+  from = developed(finished(place_near("0.6", "0.6", 8), screen))
   var glide = Glide.new(from, Move { right: 50, down: -28, levels: 1 }, 0s)
   glide.update(from, frame_time * 14)
   expect glide.shown.at(each(0, 79), each(0, 43)).blue > 40.0
 }
 
 test "the colors don't jump back if the new view isn't sharp when a glide ends" {
-  (from, move) = (developed(Place.home(), :ocean), Move { right: 20, down: -22, levels: 1 })
+  (from, move) =
+    (developed(finished(Place.home(), screen)), Move { right: 20, down: -22, levels: 1 })
   var to = from.after([move]), glide = Glide.new(from, move, 0s)
   var drawing =
     Drawing.new(move.destination(Place.home(), screen) else panic("it's in reach"), screen)

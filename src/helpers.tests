@@ -3,7 +3,7 @@ import ./drawing { Drawing }
 import ./fixed { Fixed }
 import ./grid { Grid }
 import ./image { Image }
-import ./palette { black }
+import ./palette { Palette, black }
 import ./place { Offset, Place }
 
 // Returns `decimal * 2^bits`, rounded down.
@@ -63,10 +63,15 @@ pub fn finished(place: Place, grid: Grid) -> Drawing {
   drawing
 }
 
+pub fn developed(drawing: Drawing, palette: Palette = :ocean) -> Image {
+  var image = Image.blank(drawing.picture.grid)
+  image.develop(drawing.picture, palette)
+  image
+}
+
 // Goes by the pixels that the screen would show, and rounds down.
 pub fn black_percent(drawing: Drawing) -> Int {
-  var image = Image.blank(drawing.picture.grid)
-  image.develop(drawing.picture, :ocean)
+  image = developed(drawing)
   colors =
     List.filled_by(image.width * image.height, n => image.at(n % image.width, n / image.width))
   100 * colors.count(color => color == black) / colors.size
