@@ -11,47 +11,9 @@ import ./glide { frame_count, frame_time }
 import ./grid { Grid }
 import ./helpers { deeper_copy, expect_true_copy, is_near, place_near }
 import ./place { Place }
+import ./rig { Rig, file }
 
 with Fs, Disk, FileInfo, FileControl = FakeDisk.new()
-
-// The view, running with no terminal.
-type Rig { app: App, panel: Panel = :closed, session: ui.Session }
-
-fn Rig.new(size: (Int, Int) = (80, 24)) -> Rig {
-  var rig = Rig { app: App.new(), session: ui.Session.new(size) }
-  _ = rig.frame()
-  rig
-}
-
-// At the first view, once it's drawn.
-fn Rig.sharp() -> Rig {
-  var rig = Rig.new()
-  _ = rig.wait_for("sharp")
-  rig
-}
-
-const file: Path = "dive-bookmarks.json"
-
-fn Rig.frame(edit self) -> Frame {
-  @session.render((edit provider) => with ui.View = edit provider {
-    show(edit @app, edit @panel, file, :true_color)
-  })
-}
-
-// Returns the text on the screen afterward.
-fn Rig.press(edit self, keys: Str) -> Text {
-  @session.send_keys(keys, uses_alt: false)
-  @frame().text()
-}
-
-fn Rig.wait(edit self, slices: Size, gap: Duration = slice_gap) -> Frame {
-  for _ in 0..slices {
-    @session.advance(gap)
-    _ = @frame()
-  }
-
-  @frame()
-}
 
 // Counts the changes of color along the rows.
 fn detail(frame: Frame) -> Int { frame.runs().sum(row => row.size) }
@@ -146,8 +108,7 @@ test "the mouse acts on the very cell that it points at" (
   gesture: Gesture,
   cell: (u8, u8),
 ) {
-  var rig = Rig.new((columns, rows))
-  rig.app.jump_to(place_near("0.0", "1.0", 12))
+  var rig = Rig.at(place_near("0.0", "1.0", 12), (columns, rows))
   rig.expect_aim(gesture, cell, Region.of(rig.app.place, rig.app.grid()), slack: 0.0)
 }
 
@@ -169,8 +130,7 @@ test "the mouse acts on what's on the screen, at any moment of a glide" (
   gesture: Gesture,
   cell: (u8, u8),
 ) {
-  var rig = Rig.new((25, 9))
-  rig.app.jump_to(place_near(if is_backing_out { "0.6" } else { "0.0" }, "1.0", 12))
+  var rig = Rig.at(place_near(if is_backing_out { "0.6" } else { "0.0" }, "1.0", 12), (25, 9))
   rig.app.start_autopilot(1)
   var from = rig.app.place
   for _ in 0..legs {
@@ -195,11 +155,6 @@ test "the arithmetic changes on the way down" {
   expect rig.press("+".repeat(100)).contains("208-bit fixed point")
 }
 
-fn Rig.status_line(edit self) -> Text {
-  lines = @frame().text().lines().map(line => "{line}")
-  lines[lines.size - 2]
-}
-
 test "the arithmetic and the iterations give way to the coordinates" {
   (columns, middle) = each(
     (81, "1300-bit fixed point  256 iterations  "),
@@ -207,14 +162,12 @@ test "the arithmetic and the iterations give way to the coordinates" {
     (68, "1300-bit  "),
     (52, ""),
   )
-  var rig = Rig.new((columns, 4))
-  rig.app.jump_to(Place.home().at_depth(1202))
+  var rig = Rig.at(Place.home().at_depth(1202), (columns, 4))
   expect rig.status_line() == "○○○○○  ×6.8e361  {middle}-0.75000000… +0.00000000…i"
 }
 
 test "80 columns show both coordinates at any depth" (depth: u16) {
-  var rig = Rig.new((80, 4))
-  rig.app.jump_to(Place.home().at_depth(16 * Int(depth)))
+  var rig = Rig.at(Place.home().at_depth(16 * Int(depth)), (80, 4))
   expect rig.status_line().ends_with(status.coordinates(rig.app.place, 8))
 }
 
@@ -227,8 +180,7 @@ test "a move off the edge is refused, with a notice that goes away" {
 }
 
 test "a key interrupts a picture that would take hours" {
-  var rig = Rig.new((40, 10))
-  rig.app.jump_to(place_near("0.25", "0.0", each(30, 200)))
+  var rig = Rig.at(place_near("0.25", "0.0", each(30, 200)), (40, 10))
   expect not rig.wait(3).text().contains("sharp")
   _ = rig.press("0")
   expect rig.wait(10).text().contains("sharp  ×1 ")
@@ -249,8 +201,7 @@ test "p changes the colors" {
 }
 
 test "a later run goes back to exactly the bookmarked place, on another terminal" {
-  var first = Rig.new()
-  first.app.jump_to(deeper_copy(1123))
+  var first = Rig.at(deeper_copy(1123))
   expect first.press("lkb").contains("Bookmarked ×1.1e338 in")
   deep = first.app.place
   _ = first.press("0+b")
@@ -305,21 +256,6 @@ test "a file of no bytes has no bookmarks, and can be saved to" {
   expect rig.press("+bo").contains("Bookmarks")
   expect rig.panel is :bookmarks([only], _) and only.place == Place.home().at_depth(1)
   expect ui.highlighted_text(rig.frame()).contains(" ×2 ")
-}
-
-// Returns the screen's last line afterward, which is where a notice goes.
-fn Rig.notice_after(edit self, keys: Str) -> Text {
-  @press(keys).lines().last() else panic("the screen has no rows")
-}
-
-// Opens the list and closes it again. Returns its lines from the top, with single spaces.
-fn Rig.listing(edit self) -> List<Text> {
-  screen = @press("o")
-  _ = @press("q")
-  screen.lines().filter_map(line => {
-    inside = try line.split_text("│").get(1)
-    if inside.contains("×") { inside.words().list().join(" ") } else { none }
-  })
 }
 
 fn today() -> Text { "{time.date(Clock.now())}" }
@@ -526,24 +462,6 @@ test "a click during a glide goes to the spot that's on the screen" {
   expect rig.press("\x1b[<0;51;12M").contains("-0.1818 +0.0000i")
 }
 
-// Lets time pass until the status line begins with this, and returns how long that took.
-fn Rig.wait_for(edit self, start: Str, gap: Duration = frame_time) -> Duration {
-  var time = 0s
-  while not @status_line().starts_with(start) {
-    if time > 2m { panic("it still says {@status_line()}") }
-    @session.advance(gap)
-    time += gap
-  }
-
-  time
-}
-
-fn Rig.at(place: Place, size: (Int, Int) = (80, 24)) -> Rig {
-  var rig = Rig.new(size)
-  rig.app.jump_to(place)
-  rig
-}
-
 const glide_time = frame_time * frame_count
 
 test "m glides down five levels to the copy of period 3, and then goes on to a smaller one" {
@@ -572,12 +490,6 @@ test "m passes over a large bud" {
   _ = rig.press("m")
   _ = rig.wait_for("sharp  ×256  period 5  ", gap: 1s)
   expect is_near(rig.app.place, "-0.04421235770407062", "0.98658097628089277")
-}
-
-fn Rig.skip_to_copy(edit self) {
-  _ = @press("m")
-  _ = @wait_for("flight", gap: slice_gap)
-  _ = @press("m")
 }
 
 test "a flight and a skipped one end at exactly the same place" {
@@ -779,8 +691,7 @@ test "? lists the keys" {
 }
 
 test "c shows as many digits as the depth calls for" {
-  var rig = Rig.new()
-  rig.app.jump_to(place_near("-0.123456789012345678901234567890123456789", "0.75", 100))
+  var rig = Rig.at(place_near("-0.123456789012345678901234567890123456789", "0.75", 100))
   screen = rig.press("c")
   expect screen.contains("-0.1234567890123456789012345678901234 ")
   expect screen.contains("+0.7500000000000000000000000000000000i")
