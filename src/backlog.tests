@@ -1,4 +1,3 @@
-import sim
 import ./app { App }
 import ./bookmarks { Bookmark }
 import ./event_loop
@@ -6,8 +5,9 @@ import ./panels { Panel }
 import ./place { Place }
 import ./remote { FarEnd, Link, Remote }
 
+// Each kind of event that a terminal sends, whether or not the program has a use for it.
 // At 80 by 24, every dialog covers the middle, and none the corner.
-table Input    | bytes: Str {
+table Event    | bytes: Str {
   letter       | "x"
   arrow        | "\x1b[B"
   closing      | "q"
@@ -20,7 +20,7 @@ table Input    | bytes: Str {
   unknown      | "\x1b[99q"
 }
 
-type Inputs = List<Input> where 1 <= it.size <= 5
+type Events = List<Event> where 1 <= it.size <= 5
 
 const shelf = List.filled_by(400, depth => {
   Bookmark { saved: Moment.epoch(), place: Place.home().at_depth(depth) }
@@ -29,28 +29,24 @@ const shelf = List.filled_by(400, depth => {
 // Runs this panel over a stand-in for the picture. Returns how often that was painted, and the
 // frames that were drawn.
 fn paint_under(take panel: Panel, typed: List<(Duration, Text)>) -> (Int, List<Text>) {
-  run_as_written()
-  sim.set_max_delay(0ms)
   var app = App.new(), paints = 0
   with FarEnd = Remote { typed }.connect(end: 1m), ScreenIo = Link {} {
-    _ = event_loop.run((edit provider) => {
-      with ui.View = edit provider {
-        if begin_pass() is :shown {
-          paints += 1
-          ui.label("picture")
-        }
-
-        panels.show(edit panel, edit app)
+    _ = event_loop.run((edit provider) => with ui.View = edit provider {
+      if begin_pass() is :shown {
+        paints += 1
+        ui.label("picture")
       }
+
+      panels.show(edit panel, edit app)
     })
 
     (paints, FarEnd.frames().map(((_, frame)) => frame.text()))
   }
 }
 
-test "no input costs a painting for each event, and no frame lacks the picture" (inputs: Inputs) {
+test "no input costs a painting for each event, and no frame lacks the picture" (events: Events) {
   panel: Panel = each(:closed, :help, :coordinates("Center", "0\n0i"), :bookmarks(shelf, 0))
-  burst = inputs.map(input => "{input.bytes}").join("").repeat(20)
+  burst = events.map(event => "{event.bytes}").join("").repeat(20)
   (paints, frames) = paint_under(panel, [(1s, burst)])
 
   // A few are for the first frame, and for Ctrl-C.
@@ -59,7 +55,7 @@ test "no input costs a painting for each event, and no frame lacks the picture" 
 
 test "fast notches scroll a long list as far as slow ones" {
   // 350 are more than one read takes.
-  (notch, count) = (Input.wheel_middle.bytes, each(1, 30, 100, 350))
+  (notch, count) = (Event.wheel_middle.bytes, each(1, 30, 100, 350))
   slow = List.filled_by(count, n => (100ms * (n + 1), "{notch}"))
   (_, stepped) = paint_under(:bookmarks(shelf, 0), slow)
   (_, hurried) = paint_under(:bookmarks(shelf, 0), [(1s, notch.repeat(count))])

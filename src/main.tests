@@ -1,13 +1,12 @@
 // These tests run the real main on a fake terminal. Time is simulated, so waiting takes no time.
 import colors { ColorSupport }
-import sim
 import sockets { FakeSignals }
 import system { FakeDisk, FakeEnv, FakeLog, FakeStdin, FakeStdout }
 import unix { FakeTerminal }
 import extra/tui
 import ./palette { Palette }
 import ./place { Place }
-import ./remote { FarEnd, Link, Remote }
+import ./remote { Remote, Visit, visit }
 
 with Env = FakeEnv { vars: Map.of_pairs([("TERM", "xterm")]) },
   Fs, Disk, FileInfo, FileControl = FakeDisk.new(),
@@ -215,33 +214,6 @@ test "the list of keys ignores the other keys, and q only closes it" {
   expect seen.screen_at(1s).text().contains("\narrows move")
   expect seen.screen_at(5s).runs() == seen.screen_at(1s).runs() and Fs.files.is_empty()
   expect seen.screen_at(7s).text().contains("Keys") and not seen.has_quit
-}
-
-// The autopilot goes the same way each time.
-data SameLot {}
-
-SameLot is Random {
-  forward bytes
-
-  fn below(self, _n: Int) -> Int { 0 }
-}
-
-type Visit { app: App, has_quit: Bool, frames: List<(Duration, tui.Frame)> }
-
-// Runs the program on that terminal, and stops it with Ctrl-C at `end` if it hasn't quit.
-fn visit(far: Remote, end: Duration, file: Path = "dive-bookmarks.json") -> Visit {
-  run_as_written()
-  sim.set_max_delay(0ms)  // A real read of keys that are waiting takes no time.
-  var app = App.new()
-  with FarEnd = far.connect(end), ScreenIo = Link {}, Random = SameLot {} {
-    has_quit = view.explore(edit app, file) is :quit
-    Visit { app, has_quit, frames: FarEnd.frames() }
-  }
-}
-
-fn Visit.screen_at(self, time: Duration) -> tui.Frame {
-  (_, frame) = @frames.last_where(((shown, _)) => shown <= time) else panic("nothing was drawn")
-  frame
 }
 
 // 1 Mbit/s.

@@ -1,15 +1,19 @@
 // A terminal at the far end of a link, where someone types at set times and watches the screen.
 import colors
 import screen_io { ScreenIo }
+import sim
 import tasks
 import extra/tui
+import ./app { App }
+import ./view
 
 // Times are from the start. Keys wait for as long as the program doesn't read them, and then
-// arrive together.
+// arrive together. A frame takes `time_per_frame`, on top of the time for its bytes.
 pub data Remote {
-  typed: List<(Duration, Text)>,
+  typed: List<(Duration, Text)> = [],
   size: (Int, Int) = (80, 24),
   bytes_per_second: Int = 1_000_000_000,
+  time_per_frame: Duration = 0s,
   support: colors.ColorSupport = :true_color,
 }
 
@@ -32,8 +36,13 @@ pub shared port FarEnd = Session {
   frames,
 }
 
-// It types Ctrl-C at `end`.
+// It types Ctrl-C at `end`. The rest of the test runs without faults.
 pub fn Remote.connect(self, end: Duration) -> Session {
+  run_as_written()
+
+  // A real read of keys that are waiting takes no time.
+  if not @typed.is_empty() { sim.set_max_delay(0ms) }
+
   remote = Remote { ..self, typed: @typed + [(end, "\x03")] }
   Session { remote, screen: tui.Pane.new(@size.0, @size.1, 0), start: Clock.monotonic() }
 }
@@ -41,7 +50,10 @@ pub fn Remote.connect(self, end: Duration) -> Session {
 fn Session.size(self) -> (Int, Int) { @remote.size }
 fn Session.support(self) -> colors.ColorSupport { @remote.support }
 fn Session.frames(self) -> List<(Duration, tui.Frame)> { @frames }
-fn Session.time_to_send(self, size: Size) -> Duration { 1s * size / @remote.bytes_per_second }
+
+fn Session.time_to_send(self, size: Size) -> Duration {
+  @remote.time_per_frame + 1s * size / @remote.bytes_per_second
+}
 
 fn Session.show(edit self, text: Str, now: MonotonicTime) {
   _ = @screen.push(text)
@@ -88,4 +100,29 @@ pub Link is ScreenIo {
     _ = tasks.sleep(1h)
     :canceled
   }
+}
+
+// The autopilot goes the same way each time.
+data SameLot {}
+
+SameLot is Random {
+  forward bytes
+
+  fn below(self, _n: Int) -> Int { 0 }
+}
+
+pub data Visit { app: App, has_quit: Bool, frames: List<(Duration, tui.Frame)> }
+
+// Runs the program on that terminal, and stops it with Ctrl-C at `end` if it hasn't quit.
+pub fn visit(far: Remote, end: Duration, file: Path = "dive-bookmarks.json") -> Visit {
+  var app = App.new()
+  with FarEnd = far.connect(end), ScreenIo = Link {}, Random = SameLot {} {
+    has_quit = view.explore(edit app, file) is :quit
+    Visit { app, has_quit, frames: FarEnd.frames() }
+  }
+}
+
+pub fn Visit.screen_at(self, time: Duration) -> tui.Frame {
+  (_, frame) = @frames.last_where(((shown, _)) => shown <= time) else panic("nothing was drawn")
+  frame
 }

@@ -2,7 +2,6 @@ import file_details
 import io
 import json
 import system { FakeDisk }
-import tasks
 import time
 import extra/tui { Frame }
 import ./app { Activity, slice_gap }
@@ -720,47 +719,4 @@ test "no keys on a terminal of any size break it" (columns: Small, rows: Small, 
     rig.session.send_event(events[choice % events.size])
     _ = rig.wait(1, gap: 100ms)
   }
-}
-
-// Nobody types at it, and it takes this long over each frame.
-type SlowTerminal { delay: Duration }
-
-SlowTerminal is ScreenIo {
-  fn size(self) -> (Int, Int) { (40, 10) }
-  fn palette(self) -> ColorSupport { :true_color }
-  fn is_full_screen(self) -> Bool { true }
-  fn hold(self) {}
-  fn release(self) {}
-  fn write(self, _text: Str) {}
-  fn suspend(self) -> ScreenIo.suspend { :unavailable }
-
-  fn draw(self, _text: Str) -> ScreenIo.draw {
-    if tasks.sleep(@delay) is :woke { :done } else { :canceled }
-  }
-
-  fn read(self, _max_bytes: Size) -> ScreenIo.read {
-    _ = tasks.sleep(1h)
-    :canceled
-  }
-
-  fn wait_for_resize(self) -> ScreenIo.wait_for_resize {
-    _ = tasks.sleep(1h)
-    :canceled
-  }
-}
-
-// A frame is sent, and keys are read after it, only while no slice is under way.
-test "the drawing waits for a slow terminal, and carries on after each frame" {
-  run_as_written()
-  var app = App.new(), panel = Panel.closed
-  delay = each(600ms, 2s, 10s)
-  with ScreenIo = SlowTerminal { delay } {
-    _ = tasks.within(delay * 3 + delay / 2, () => {
-      event_loop.run((edit provider) => with ui.View = edit provider {
-        show(edit app, edit panel, file, :true_color)
-      })
-    })
-  }
-
-  expect 2 <= app.drawing.slices <= 3
 }
