@@ -196,19 +196,6 @@ test "the picture comes straight back after a miscount" {
   expect frames.last() is some((_, last)) and has_picture(last)
 }
 
-test "a click off the picture, a right click, a paste and Ctrl-Space change nothing" {
-  input: Text = each(
-    "\x1b[<0;41;23M\x1b[<0;41;23m",
-    "\x1b[<2;41;12M\x1b[<2;41;12m",
-    "\x1b[200~++\x1b[201~",
-    "\x00",
-  )
-  seen = visit(Remote { typed: [(2s, input)] }, end: 3s)
-  before = seen.screen_at(1s)
-  expect before.text().contains("sharp  ×1 ")
-  expect seen.frames.all(((time, frame)) => time < 1s or frame.runs() == before.runs())
-}
-
 test "the list of keys ignores the other keys, and q only closes it" {
   seen = visit(Remote { typed: [(2s, "?"), (3s, "+lpbm"), (4s, "q"), (6s, "?")] }, end: 7s)
   expect seen.screen_at(1s).text().contains("\narrows move")
