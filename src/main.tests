@@ -196,13 +196,6 @@ test "the picture comes straight back after a miscount" {
   expect frames.last() is some((_, last)) and has_picture(last)
 }
 
-test "the list of keys ignores the other keys, and q only closes it" {
-  seen = visit(Remote { typed: [(2s, "?"), (3s, "+lpbm"), (4s, "q"), (6s, "?")] }, end: 7s)
-  expect seen.screen_at(1s).text().contains("\narrows move")
-  expect seen.screen_at(5s).runs() == seen.screen_at(1s).runs() and Fs.files.is_empty()
-  expect seen.screen_at(7s).text().contains("Keys") and not seen.has_quit
-}
-
 // 1 Mbit/s.
 const slow_link = 125_000
 

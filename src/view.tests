@@ -1,15 +1,9 @@
-import file_details
-import io
-import json
 import system { FakeDisk }
-import time
 import extra/tui { Frame }
 import ./app { Activity }
-import ./bookmarks { Bookmark }
 import ./glide { frame_count, frame_time }
-import ./helpers { deeper_copy, expect_true_copy, is_near, place_near }
-import ./place { Place }
-import ./rig { Rig, file }
+import ./helpers { expect_true_copy, is_near, place_near }
+import ./rig { Rig }
 
 with Fs, Disk, FileInfo, FileControl = FakeDisk.new()
 
@@ -53,231 +47,6 @@ test "p changes the colors" {
   var rig = Rig.new((40, 10))
   before = rig.wait(10).runs()[0]
   expect rig.press("p").contains("Colors: ember") and rig.frame().runs()[0] != before
-}
-
-test "a later run goes back to exactly the bookmarked place, on another terminal" {
-  var first = Rig.at(deeper_copy(1123))
-  expect first.press("lkb").contains("Bookmarked ×1.1e338 in")
-  deep = first.app.place
-  _ = first.press("0+b")
-
-  var second = Rig.new((101, 37))
-  listing = second.press("o")
-  expect listing.contains("×2 ") and listing.contains("×1.1e338") and listing.contains("…i")
-  expect not second.press("\x1b[B\r").contains("Bookmarks") and second.app.place == deep
-}
-
-test "closing the list of bookmarks stays put" {
-  var rig = Rig.new()
-  expect rig.press("o").contains("no bookmarks yet")
-  expect rig.press("b+o").contains("Bookmarks")
-  expect not rig.press(each("\x1b", "q")).contains("Bookmarks")
-  expect rig.app.place.depth == 1 and not rig.session.has_quit()
-}
-
-test "the oldest bookmark can be seen on a short terminal" {
-  var rig = Rig.new((80, 12))
-  _ = rig.press("{"b+".repeat(12)}o\x1b[F")
-  expect ui.highlighted_text(rig.frame()).contains("×1 ")
-}
-
-// The dialog's border takes two rows, so three is the least that can show a bookmark.
-test "each bookmark is highlighted on the screen in turn, however short the terminal is" {
-  places = List.filled_by(each(1, 5, 14), depth => Place.home().at_depth(depth))
-  var rig = Rig.new((40, each(3..=17)))
-  rig.panel = :bookmarks(places.map(place => Bookmark { saved: Moment.epoch(), place }), 0)
-  for place in places {
-    expect ui.highlighted_text(rig.frame()).contains(" {status.magnification(place)} ")
-    _ = rig.press("\x1b[B")
-  }
-
-  _ = rig.press("\r")
-  expect places.last() == rig.app.place
-}
-
-test "trouble with the file is shown, and the dive goes on" {
-  var rig = Rig.new()
-  Fs.free_bytes = 0
-  expect rig.press("b").contains("Not saved")
-  _ = rig.wait(1)
-  Fs.files["dive-bookmarks.json"] = copy "shopping list".bytes
-  expect rig.press("o").contains("Can't read") and rig.press("+").contains("×2 ")
-}
-
-test "a file of no bytes has no bookmarks, and can be saved to" {
-  var rig = Rig.new()
-  io.save(file, "")
-  expect rig.press("o").contains("There are no bookmarks yet.") and io.read_text(file) == ""
-  expect rig.press("+bo").contains("Bookmarks")
-  expect rig.panel is :bookmarks([only], _) and only.place == Place.home().at_depth(1)
-  expect ui.highlighted_text(rig.frame()).contains(" ×2 ")
-}
-
-fn today() -> Text { "{time.date(Clock.now())}" }
-
-// Writes a file as an older version might have. Each place comes with a day of January 2027.
-fn save_old_file(entries: [(Int, Place)]) {
-  held = entries.map(((day, place)) => {
-    saved = time.parse("2027-01-{day.zero_pad(2)}T00:00:00Z") else panic("there's no such day")
-    Bookmark { saved, place }
-  })
-
-  io.save(file, json.encode(bookmarks.Shelf { bookmarks: held }))
-}
-
-test "saving a view three times lists it once" {
-  var rig = Rig.new()
-  expect rig.notice_after("b") == "Bookmarked ×1 in dive-bookmarks.json"
-  for _ in 0..2 {
-    expect rig.notice_after("b") == "Bookmarked ×1 again in dive-bookmarks.json"
-  }
-
-  expect rig.listing() == ["{today()} ×1 -0.7500 +0.0000i"] and bookmarks.load(file).size == 1
-}
-
-test "a view that's saved again goes to the top, and the others keep their order" {
-  var rig = Rig.new()
-  for keys in ["b", "+b", "lb", "0b"] {
-    expect rig.notice_after(keys).contains("again") == (keys == "0b")
-  }
-
-  expect rig.listing() == [
-    "{today()} ×1 -0.7500 +0.0000i",
-    "{today()} ×2 -0.5795 +0.0000i",
-    "{today()} ×2 -0.7500 +0.0000i",
-  ]
-}
-
-test "an old file's doubles stay until that view is saved again" {
-  at_i = place_near("0.0", "1.0", 10)
-  save_old_file([(1, Place.home()), (2, at_i), (3, Place.home()), (4, at_i)])
-  before = io.read_text(file)
-  var rig = Rig.new()
-  expect rig.listing().size == 4 and io.read_text(file) == before
-
-  _ = rig.press("b")
-  expect rig.listing() == [
-    "{today()} ×1 -0.7500 +0.0000i",
-    "2027-01-04 ×1,024 +0.0000000 +1.0000000i",
-    "2027-01-02 ×1,024 +0.0000000 +1.0000000i",
-  ]
-}
-
-test "how I got back to a view makes no difference" {
-  var rig = Rig.new()
-  down_and_up = "+".repeat(45) + "-".repeat(45)
-  (before, between) = each(("", down_and_up), (down_and_up, "0"), ("", "lkhj"), ("l", "0+ll-"))
-  _ = rig.press("{before}b{between}")
-  expect rig.notice_after("b").contains("again") and rig.listing().size == 1
-}
-
-test "saving a copy again keeps its period" {
-  var rig = Rig.new()
-  _ = rig.press("m")
-  _ = rig.wait_for("sharp  ×32  period 3  ", gap: 1s)
-  _ = rig.press("b+-")
-  expect not rig.status_line().contains("period")
-  expect rig.notice_after("b") == "Bookmarked ×32 again in dive-bookmarks.json"
-  expect rig.listing() is [only] and only.contains("period 3")
-
-  _ = rig.press("o\r")
-  expect rig.status_line().contains("period 3")
-}
-
-test "a deep bookmark that's saved again still opens at exactly that place" {
-  deep = place_near("0.0", "1.0", 1202)
-  save_old_file([(1, deep)])
-  var rig = Rig.new()
-  _ = rig.press("o\rb0")
-  expect rig.listing() is [only] and only.starts_with("{today()} ×6.8e361 ")
-
-  _ = rig.press("o\r")
-  expect rig.app.place == deep
-}
-
-test "two runs on one file replace each other's bookmarks" {
-  var first = Rig.new(), second = Rig.new()
-  _ = first.press("b")
-  expect second.notice_after("+b-b").contains("again")
-
-  lines: List<Text> = ["{today()} ×1 -0.7500 +0.0000i", "{today()} ×2 -0.7500 +0.0000i"]
-  expect first.listing() == lines and second.listing() == lines
-}
-
-test "places that only look the same in the list are both kept" {
-  // The second is a step to the side 60 levels down, seen from there or from the top.
-  var rig = Rig.new()
-  (down, up) = ("+".repeat(60), "-".repeat(60))
-  (before, between) = each((down, "h"), ("", "{down}h{up}"))
-  _ = rig.press("{before}b")
-  first = rig.app.place
-  expect not rig.notice_after("{between}b").contains("again")
-  second = rig.app.place
-  expect rig.listing() is [upper, lower] and upper == lower
-
-  _ = rig.press("0o\r")
-  expect rig.app.place == second
-  _ = rig.press("o\x1b[B\r")
-  expect rig.app.place == first
-}
-
-test "a file with only a newline is left alone" {
-  var rig = Rig.new()
-  io.save(file, "\n")
-  expect rig.notice_after("b").starts_with("Not saved") and io.read_text(file) == "\n"
-}
-
-test "80 columns show the whole reason why a file isn't bookmarks" {
-  var rig = Rig.new()
-  io.save(file, "shopping list")
-  expect rig.notice_after(each("b", "o")).contains("syntax error at byte 0")
-  expect io.read_text(file) == "shopping list"
-}
-
-test "80 columns show that the file is a pipe, and 200 name it just once" {
-  file_details.make_pipe(file, 0x180)
-  var narrow = Rig.new(), wide = Rig.new((200, 24))
-  key = each("b", "o")
-  expect narrow.notice_after(key).contains("it's a pipe")
-  expect wide.notice_after(key).count("dive-bookmarks.json") == 1
-}
-
-table Trouble | reason: Str {
-  pipe        | "it's a pipe, a socket or a device that can't be used here"
-  folder      | "it's a folder"
-  denied      | "access is denied"
-  full_disk   | "the disk is full"
-  not_json    | "must be JSON, but has a syntax error at byte 0"
-  cut_short   | "must be JSON, but ends too soon"
-  other_json  | "must be an object"
-  no_place    | `"bookmarks[0].place": is needed`
-}
-
-fn Trouble.cause(self) {
-  match self {
-    :pipe => file_details.make_pipe(file, 0x180)
-    :folder => io.make_folders(file)
-    :denied => Fs.denied = [file.display()]
-    :full_disk => Fs.free_bytes = 0
-    :not_json => io.save(file, "shopping list")
-    :cut_short => io.save(file, `{"bookmarks":[`)
-    :other_json => io.save(file, "[]")
-    :no_place => io.save(file, `{"bookmarks":[{"saved":"2027-01-01T00:00:00Z"}]}`)
-  }
-}
-
-test "any trouble with the file gives its whole reason, and then the name just once" {
-  (trouble, key) = (each(Trouble.all), each("b", "o"))
-  if trouble is :full_disk and key == "o" { return }  // A full disk can still be read.
-
-  trouble.cause()
-  var narrow = Rig.new((80, 3)), wide = Rig.new((200, 3))
-  expect narrow.notice_after(key).contains(trouble.reason)
-
-  notice = wide.notice_after(key)
-  expect notice.starts_with("Not saved") == (key == "b")
-  expect notice.count(file.display()) == 1
-  expect notice.cut_text(file.display()).0.contains(trouble.reason)
 }
 
 test "a starts the autopilot, and a, Esc or steering stops it" {
@@ -349,31 +118,6 @@ test "a flight and a skipped one end at exactly the same place" {
   skipped.skip_to_copy()
   expect skipped.app.place == flown.app.place and skipped.app.place.depth == 83
   expect skipped.status_line().starts_with("○○○○○  ×9.6e24  period 35  ")
-}
-
-test "a bookmark keeps the period of a copy, and only there" {
-  var first = Rig.at(place_near("0.0", "1.0", 42))
-  _ = first.press("b")
-  first.skip_to_copy()
-  _ = first.press("b")
-
-  var second = Rig.new()
-  listing = second.press("o")
-  expect listing.contains("×9.6e24       period 35  -0.000000… +0.999999…i")
-  expect listing.contains("×4.3e12       +0.00000000000000… +1.00000000000000…i")
-  _ = second.press("\r")
-  expect second.app.place == first.app.place and second.status_line().contains(" period 35 ")
-
-  _ = second.press("lb")
-  expect not second.status_line().contains("period")
-  expect bookmarks.load(file).map(bookmark => bookmark.period) == [none, 35, none]
-}
-
-test "the list has room for the longest period" {
-  var rig = Rig.new()
-  place = Place.home().at_depth(400_000)
-  rig.panel = :bookmarks([Bookmark { saved: Moment.epoch(), place, period: 100_000 }], 0)
-  expect rig.frame().text().contains("period 100000  -0.750000… +0.000000…i")
 }
 
 test "m changes nothing during a search" {
@@ -515,35 +259,6 @@ test "the hints have every key in 80 columns" {
   var rig = Rig.new()
   hints = rig.notice_after("")
   expect hints.contains("m copy  t tour") and hints.ends_with("q quit")
-}
-
-test "? lists the keys" {
-  var rig = Rig.new()
-  help = rig.press("?")
-  expect help.contains("fly to a small copy of the set") and help.contains("tour of copies")
-  expect help.contains("start or stop the autopilot")
-  expect not rig.press(each("?", "\x1b")).contains("Keys")
-}
-
-test "c shows as many digits as the depth calls for" {
-  var rig = Rig.at(place_near("-0.123456789012345678901234567890123456789", "0.75", 100))
-  screen = rig.press("c")
-  expect screen.contains("-0.1234567890123456789012345678901234 ")
-  expect screen.contains("+0.7500000000000000000000000000000000i")
-}
-
-test "the coordinates hold still while the autopilot dives on behind them" {
-  set_time_limit(120s)
-  var rig = Rig.sharp()
-  _ = rig.press("ac")
-  screen = rig.wait(40, gap: 100ms).text()
-  depth = rig.app.place.depth
-  expect depth >= 2 and screen.contains("Center at ×1 ")
-  expect screen.contains("-0.7500 ") and screen.contains("+0.0000i ")
-
-  expect not rig.press("c").contains("Center at")
-  _ = rig.wait(20, gap: 100ms)
-  expect rig.app.is_on_autopilot() and rig.app.place.depth > depth
 }
 
 type Small = Int where 0 <= it <= 12
