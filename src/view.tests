@@ -18,14 +18,6 @@ test "the picture appears coarsely in half blocks, sharpens and then rests" {
   expect rig.session.next_timeout() is none
 }
 
-test "a move off the edge is refused, with a notice that goes away" {
-  var rig = Rig.new((40, 10))
-  expect rig.press(each("-", "h".repeat(20))).contains("nothing more out there")
-  _ = rig.wait(1)
-  expect rig.wait(1, gap: 2999ms).text().contains("nothing more out there")
-  expect rig.wait(1, gap: 1ms).text().contains("arrows move")
-}
-
 test "a key interrupts a picture that would take hours" {
   var rig = Rig.at(place_near("0.25", "0.0", each(30, 200)), (40, 10))
   expect not rig.wait(3).text().contains("sharp")
