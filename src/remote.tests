@@ -5,6 +5,8 @@ import sim
 import tasks
 import extra/tui
 import ./app { App }
+import ./bookmarks
+import ./place { Place }
 import ./view
 
 // Times are from the start. Keys wait for as long as the program doesn't read them, and then
@@ -125,4 +127,29 @@ pub fn visit(far: Remote, end: Duration, file: Path = "dive-bookmarks.json") -> 
 pub fn Visit.screen_at(self, time: Duration) -> tui.Frame {
   (_, frame) = @frames.last_where(((shown, _)) => shown <= time) else panic("nothing was drawn")
   frame
+}
+
+pub fn saved_places() -> List<Place> {
+  bookmarks.load("dive-bookmarks.json").map(bookmark => bookmark.place)
+}
+
+// Things that a viewer may do, and what a terminal of 16 by 20 sends for each.
+pub table Input | bytes: Str {
+  zoom_in       | "+"
+  zoom_out      | "-"
+  right         | "l"
+  up            | "\x1b[A"
+  home          | "0"
+  colors        | "p"
+  save          | "b"
+  open          | "o"
+  enter         | "\r"
+  escape        | "\x1b"
+  help          | "?"
+  unbound       | "é"
+  redraw        | "\x0c"
+  paste         | "\x1b[200~++\x1b[201~"
+  wheel         | "\x1b[<64;4;5M"
+  click         | "\x1b[<0;9;8M\x1b[<0;9;8m"
+  off_picture   | "\x1b[<0;9;20M\x1b[<0;9;20m"
 }

@@ -33,12 +33,6 @@ test "a resize keeps the place and fills the new size" {
   expect rig.wait(2).text().lines()[6] == "▀".repeat(31) and rig.app.place == place
 }
 
-test "p changes the colors" {
-  var rig = Rig.new((40, 10))
-  before = rig.wait(10).runs()[0]
-  expect rig.press("p").contains("Colors: ember") and rig.frame().runs()[0] != before
-}
-
 test "the hints have every key in 80 columns" {
   var rig = Rig.new()
   hints = rig.notice_after("")
