@@ -1,8 +1,6 @@
 // Holds keys down in the built program, on the largest terminal that it has to keep up on.
-import exec
 import io
-import tasks
-import ./launch { program, start_on_terminal }
+import ./launch { Process, program }
 
 const size: (u16, u16) = (960, 270)
 const bookmark_file: Path = "dive-bookmarks.json"
@@ -13,26 +11,19 @@ const longest_delay = 1s
 // Types each of these after a gap, and then `closing`, `b` and `q`. Returns the file of bookmarks.
 fn type_and_quit(presses: [Text], gap: Duration, closing: Str = "") -> Text {
   io.remove(bookmark_file)
-  child = start_on_terminal("{program()}", size)
-  terminal = Exec.stream(child, :input) else panic("it has no terminal")
-  while not (terminal.next() else panic("it ended by itself")).contains("▀") {}
+  process = Process.start("{program()}", size)
+  while not (process.read() else panic("it ended by itself")).contains("▀") {}
 
   // What it draws is thrown away, since an emulator would be slower than the program.
   var due = Clock.monotonic()
   for press in presses {
     due += gap
-    while Clock.monotonic() < due {
-      _ = tasks.limit_waits(due - Clock.monotonic(), () => terminal.next()) catch _ { none }
-    }
-
-    terminal.add(press.bytes)
+    process.read_until(due, _ => {})
+    process.send(press)
   }
 
-  terminal.add("{closing}bq".bytes)
   start = Clock.monotonic()
-  while tasks.limit_waits(1m, () => terminal.next()) is not none {}
-  if not exec.wait_for_end(child) is :exited(0) { panic("it didn't end cleanly") }
-
+  process.quit(first: "{closing}b")
   delay = Clock.monotonic() - start
   if delay > longest_delay { panic("q took {delay} after {presses[0].first_bytes(12)}") }
   io.read_text(bookmark_file)

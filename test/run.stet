@@ -1,10 +1,8 @@
 // Types into the built program, PROGRAM, on a terminal of its own, and checks what it draws.
-import exec
 import file_details
 import io
-import tasks
 import ./copies
-import ./launch { program, start_on_terminal }
+import ./launch { Process, program }
 import ./viewer { Run, bookmark_file, save_only_bookmark, usual_delay }
 
 fn saved_places() -> List<Text> {
@@ -57,15 +55,7 @@ fn a_pipe_is_refused() {
 
 // Expects it to end by itself with this code, and returns all that it wrote.
 fn output_without_colors(command: Command, code: Int) -> Text {
-  child = start_on_terminal(command, (80, 24), no_color: "1")
-  terminal = Exec.stream(child, :input) else panic("it has no terminal")
-  var output = List<u8>()
-  while tasks.limit_waits(10s, () => terminal.next()) is some(bytes) { output.extend(bytes) }
-  if not (exec.wait_for_end(child) is :exited(ended) and ended == code) {
-    panic("it didn't end with {code}")
-  }
-
-  output.utf8_lossy()
+  Process.start(command, (80, 24), no_color: "1").finish(code).utf8_lossy()
 }
 
 fn colors_are_needed_only_to_draw() {

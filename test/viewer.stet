@@ -1,16 +1,14 @@
 // Types into the built program and reads its screen, for the scripts.
-import exec
 import io
-import tasks
 import extra/tui
-import ./launch { program, start_on_terminal }
+import ./launch { Process, program }
 
 // `screen` is a terminal emulator, which plays the program's output.
-pub type Run { child: exec.Child, screen: tui.Pane }
+pub type Run { process: Process, screen: tui.Pane }
 
 pub fn Run.start(columns: u16 = 160, rows: u16 = 50) -> Run {
-  child = start_on_terminal("{program()}", (columns, rows))
-  var run = Run { child, screen: tui.Pane.new(columns, rows, 0) }
+  process = Process.start("{program()}", (columns, rows))
+  var run = Run { process, screen: tui.Pane.new(columns, rows, 0) }
   run.press("", "sharp  ×1 ")
   run
 }
@@ -31,10 +29,9 @@ pub fn Run.is_black_at(self, column: Int, row: Int) -> Bool {
 // Types the keys, and waits until the screen shows `text`.
 pub fn Run.press(edit self, keys: Str, text: Str, patience: Duration = 30s) {
   deadline = Clock.monotonic() + patience
-  terminal = Exec.stream(@child, :input) else panic("it has no terminal")
-  terminal.add(keys.bytes)
+  @process.send(keys)
   while not @text().contains(text) {
-    output = tasks.limit_waits(patience, () => terminal.next()) catch _ { none }
+    output = @process.read(patience) catch _ { none }
     if output is some(bytes) and Clock.monotonic() < deadline {
       _ = @screen.push(bytes)
     } else {
@@ -43,29 +40,16 @@ pub fn Run.press(edit self, keys: Str, text: Str, patience: Duration = 30s) {
   }
 }
 
-pub fn Run.quit(take self) {
-  terminal = Exec.stream(@child, :input) else panic("it has no terminal")
-  terminal.add("q".bytes)
-
-  // Read to the end, since it can't end while the terminal's buffer is full.
-  while tasks.limit_waits(10s, () => terminal.next()) is not none {}
-  if not exec.wait_for_end(@child) is :exited(0) { panic("it didn't end cleanly") }
+pub fn Run.watch(edit self, time: Duration) {
+  @process.read_until(Clock.monotonic() + time, bytes => { _ = @screen.push(bytes) })
 }
+
+pub fn Run.quit(take self) { @process.quit() }
 
 // A key takes some 30 ms to show on an idle machine.
 pub const usual_delay = 300ms
 
 pub const bookmark_file: Path = "dive-bookmarks.json"
-
-// Reads the screen for a while, since the program stops drawing if nobody does.
-pub fn Run.watch(edit self, time: Duration) {
-  deadline = Clock.monotonic() + time
-  terminal = Exec.stream(@child, :input) else panic("it has no terminal")
-  while Clock.monotonic() < deadline {
-    output = tasks.limit_waits(deadline - Clock.monotonic(), () => terminal.next()) catch _ { none }
-    if output is some(bytes) { _ = @screen.push(bytes) }
-  }
-}
 
 // A number of quarters as a bookmark has it, with words enough for this depth.
 fn coordinate(quarters: Int, depth: Size) -> Text {
