@@ -4,4 +4,4 @@ stet 55 sha384:26ddffcae810c9e652173bd82c143449b901fbec22662ef3d37be99e9c436ea6b
 limits src/main.stet
   may edit args, dive-bookmarks.json
   may run nothing
-  only src/bookmarks, test/run, test/viewer, test/held_keys may use files
+  only src/bookmarks, test/run, test/spots, test/held_keys may use files

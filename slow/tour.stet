@@ -1,9 +1,10 @@
 // Leaves the built program alone for minutes. Run it in an empty folder, with PROGRAM set.
-import /test/copies { going_home_ends_a_search, start_at }
+import /test/copies { going_home_ends_a_search }
+import /test/spots { Spot }
 import /test/viewer { Run }
 
 fn a_hopeless_search_ends() {
-  var run = start_at(1, 0, 20_000, "×3.9e6020")
+  var run = Run.start_at(Spot { re: 1, depth: 20_000 }, "×3.9e6020")
   run.press("m", "No small copy found here.", patience: 20s)
   run.quit()
 }

@@ -1,9 +1,9 @@
 // Holds keys down in the built program, on the largest terminal that it has to keep up on.
 import io
 import ./launch { Process, program }
+import ./spots { Spot, bookmark_file }
 
 const size: (u16, u16) = (960, 270)
-const bookmark_file: Path = "dive-bookmarks.json"
 
 // An idle machine takes about a fifth of this.
 const longest_delay = 1s
@@ -32,13 +32,7 @@ fn type_and_quit(presses: [Text], gap: Duration, closing: Str = "") -> Text {
 // The keys come 30 times a second, and have to end at exactly -0.75 + 0i, this many levels down.
 fn hold(keys: Str, depth: Size) {
   saved = type_and_quit(keys.char_list().map(key => "{key}"), gap: 1s / 30)
-  zeros = ",0".repeat((depth + 64).ceil_div(52) - 1)
-  place = `"place":{"re":{"whole":-1,"fraction":[1125899906842624`
-    + zeros
-    + `]},"im":{"whole":0,"fraction":[0`
-    + zeros
-    + `]},"depth":`
-    + "{depth}}"
+  place = Spot { re: -3, depth }.json_field(words: (depth + 64).ceil_div(52))
   if saved.count(`"place"`) != 1 or not saved.contains(place) { panic("it saved {saved}") }
 }
 

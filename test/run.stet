@@ -2,8 +2,10 @@
 import file_details
 import io
 import ./copies
+import ./interrupts
 import ./launch { Process, program }
-import ./viewer { Run, bookmark_file, save_only_bookmark, usual_delay }
+import ./spots { Spot, bookmark_file }
+import ./viewer { Run }
 
 fn saved_places() -> List<Text> {
   io.read_text(bookmark_file).split_text(`"place":`).map(rest => rest.cut_text(`"depth"`).0)
@@ -28,7 +30,8 @@ fn bookmark_survives_a_restart() {
 
 // The first run is at a bookmark that's 100,000 levels down, and the second is at the first view.
 fn two_runs_hold_b() {
-  var deep = copies.start_at(0, 4, 100_000, "×9.9e30102"), shallow = Run.start(80, 24)
+  var deep = Run.start_at(Spot { re: 0, im: 4, depth: 100_000 }, "×9.9e30102")
+  var shallow = Run.start(80, 24)
   before = saved_places()
   deep.press("b".repeat(30), "")
   shallow.press("b".repeat(30), "")
@@ -71,56 +74,6 @@ fn colors_are_needed_only_to_draw() {
   if not complaint.contains("--nonsense") { panic("it said {complaint}") }
 }
 
-// A view that takes minutes or hours to draw. The coordinates are in quarters.
-data SlowView {
-  re: Int,
-  im: Int = 0,
-  depth: Size,
-  magnification: Text,
-  size: (u16, u16) = (160, 50),
-}
-
-const slow_views: List<SlowView> = [
-  // The cusp, in floats, in differences from the center's orbit, in differences too small for a
-  // float, and where the center's orbit is the slow part.
-  SlowView { re: 1, depth: 30, magnification: "×1.0e9" },
-  SlowView { re: 1, depth: 60, magnification: "×1.1e18" },
-  SlowView { re: 1, depth: 1100, magnification: "×1.3e331" },
-  SlowView { re: 1, depth: 100_000, magnification: "×9.9e30102" },
-  // Two necks, one of them on a large terminal, and a filament.
-  SlowView { re: -3, depth: 18, magnification: "×262,144", size: (320, 90) },
-  SlowView { re: -5, depth: 40, magnification: "×1.0e12" },
-  SlowView { re: 0, im: 4, depth: 100_000, magnification: "×9.9e30102" },
-]
-
-fn time_key(edit run: Run, key: Str, text: Str) -> Duration {
-  run.watch(200ms)
-  if run.text().contains("sharp") { panic("there's no drawing to interrupt") }
-
-  start = Clock.monotonic()
-  run.press(key, text, patience: 2s)
-  Clock.monotonic() - start
-}
-
-fn keys_interrupt(view: SlowView) {
-  save_only_bookmark(view.re, view.im, view.depth)
-  var run = Run.start(view.size.0, view.size.1)
-  run.press("o", "Bookmarks")
-  run.press("\r", "○  {view.magnification}")
-
-  var delays = List<Duration>()
-  for name in ["ember", "forest", "orchid", "silver"] {
-    delays.push(time_key(edit run, "p", "Colors: {name}"))
-  }
-
-  delays.push(time_key(edit run, "0", "  ×1 "))
-  run.quit()
-
-  // The middle delay is judged, since a busy machine may hold up any one key.
-  delays.sort()
-  if delays[2] > usual_delay { panic("keys took {delays[2]} at {view.magnification}") }
-}
-
 // Straight down from the first view, all is black but a thin stripe.
 fn autopilot_leaves_the_stripe() {
   var run = Run.start(80, 24)
@@ -137,9 +90,9 @@ fn main() {
   two_runs_hold_b()
   a_pipe_is_refused()
   colors_are_needed_only_to_draw()
-  for view in slow_views { keys_interrupt(view) }
+  interrupts.keys_interrupt_the_drawing()
   autopilot_leaves_the_stripe()
   copies.a_deep_copy_is_drawn()
-  copies.keys_interrupt_a_search()
+  interrupts.keys_interrupt_a_search()
   copies.going_home_ends_a_search().quit()
 }

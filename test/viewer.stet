@@ -1,7 +1,7 @@
 // Types into the built program and reads its screen, for the scripts.
-import io
 import extra/tui
 import ./launch { Process, program }
+import ./spots { Spot }
 
 // `screen` is a terminal emulator, which plays the program's output.
 pub type Run { process: Process, screen: tui.Pane }
@@ -10,6 +10,15 @@ pub fn Run.start(columns: u16 = 160, rows: u16 = 50) -> Run {
   process = Process.start("{program()}", (columns, rows))
   var run = Run { process, screen: tui.Pane.new(columns, rows, 0) }
   run.press("", "sharp  ×1 ")
+  run
+}
+
+// Starts it and goes to this spot, which the status line has to show as being drawn.
+pub fn Run.start_at(spot: Spot, magnification: Str, size: (u16, u16) = (80, 24)) -> Run {
+  spot.save_as_only_bookmark()
+  var run = Run.start(size.0, size.1)
+  run.press("o", "Bookmarks")
+  run.press("\r", "○  {magnification}  ")
   run
 }
 
@@ -45,21 +54,3 @@ pub fn Run.watch(edit self, time: Duration) {
 }
 
 pub fn Run.quit(take self) { @process.quit() }
-
-// A key takes some 30 ms to show on an idle machine.
-pub const usual_delay = 300ms
-
-pub const bookmark_file: Path = "dive-bookmarks.json"
-
-// A number of quarters as a bookmark has it, with words enough for this depth.
-fn coordinate(quarters: Int, depth: Size) -> Text {
-  fraction = "{quarters.floor_mod(4) << 50}{",0".repeat(depth / 52 + 2)}"
-  "\{\"whole\":{quarters.floor_div(4)},\"fraction\":[{fraction}]}"
-}
-
-// The coordinates are in quarters.
-pub fn save_only_bookmark(across: Int, up: Int, depth: Size) {
-  (re, im) = (coordinate(across, depth), coordinate(up, depth))
-  place = "\{\"re\":{re},\"im\":{im},\"depth\":{depth}}"
-  io.save(bookmark_file, `{"bookmarks":[{"saved":"2027-01-01T00:00:00Z","place":` + place + `}]}`)
-}
