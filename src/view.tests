@@ -18,6 +18,16 @@ test "the picture appears coarsely in half blocks, sharpens and then rests" {
   expect rig.session.next_timeout() is none
 }
 
+test "the first dive in README.md ends as it says" {
+  set_time_limit(120s)
+  var rig = Rig.sharp()
+  _ = rig.press("hh+m")
+  expect rig.wait_for("sharp") <= 5s
+  _ = rig.press("b0o\r")
+  _ = rig.wait_for("sharp")
+  expect rig.status_line() == "sharp  ×32  period 3  floats  256 iterations  -1.75487 +0.00000i"
+}
+
 test "a key interrupts a picture that would take hours" {
   var rig = Rig.at(place_near("0.25", "0.0", each(30, 200)), (40, 10))
   expect not rig.wait(3).text().contains("sharp")
